@@ -1,0 +1,95 @@
+// Indexes, and when one can stand in for another (R3 and R4).
+
+import ./predicates { Predicate, Row, entails, implies, satisfies }
+
+pub type Direction = ascending | descending
+pub data Key { column: Text, direction: Direction = :ascending }
+
+pub data Index {
+  name: Text,
+  table: Text,
+  keys: List<Key>,
+  is_unique: Bool = false,
+  is_pinned: Bool = false,
+  predicate: Predicate = Predicate(),
+}
+
+// A test of R3 or R4 that a pair of indexes fails.
+pub type Mismatch = table | plain | columns | direction | predicate
+
+// R3
+pub spec fn serves(a: Index, b: Index) -> Bool {
+  a.table == b.table
+    and b.keys.size <= a.keys.size
+    and (every i in 0..b.keys.size { a.keys[i].column == b.keys[i].column })
+    and ((every i in 0..b.keys.size { a.keys[i].direction == b.keys[i].direction })
+      or (every i in 0..b.keys.size { a.keys[i].direction != b.keys[i].direction }))
+    and entails(b.predicate, a.predicate)
+}
+
+// R4, which only has a meaning if b is unique.
+pub spec fn enforces(a: Index, b: Index) -> Bool {
+  a.table == b.table
+    and a.is_unique
+    and (every key in a.keys {
+      any other in b.keys { other.column == key.column }
+    })
+    and entails(b.predicate, a.predicate)
+}
+
+// Returns the first test of R3 that fails, or none if a serves b.
+pub fn path_mismatch(a: Index, b: Index) -> Mismatch? {
+  claim (result is none) == serves(a, b)
+
+  if a.table != b.table { return :table }
+  if b.keys.size > a.keys.size { return :columns }
+  var has_same = false, has_opposite = false
+  for at, key in b.keys {
+    invariant every i in 0..at { a.keys[i].column == b.keys[i].column }
+    invariant has_same == any i in 0..at { a.keys[i].direction == b.keys[i].direction }
+    invariant has_opposite == any i in 0..at { a.keys[i].direction != b.keys[i].direction }
+
+    if a.keys[at].column != key.column { return :columns }
+    if a.keys[at].direction == key.direction { has_same = true } else { has_opposite = true }
+  }
+
+  if has_same and has_opposite { return :direction }
+  if not implies(b.predicate, a.predicate) { return :predicate }
+  none
+}
+
+// Returns the first test of R4 that fails, or none if a enforces b.
+pub fn unique_mismatch(a: Index, b: Index) -> Mismatch? {
+  claim (result is none) == enforces(a, b)
+
+  if a.table != b.table { return :table }
+  if not a.is_unique { return :plain }
+  if not a.keys.all(key => b.keys.any(other => other.column == key.column)) { return :columns }
+  if not implies(b.predicate, a.predicate) { return :predicate }
+  none
+}
+
+// Whatever stands in for an index also stands in for all that the index stood in for. This is why a
+// later drop can't undo the safety of an earlier one.
+pub proof fn serving_is_transitive(a: Index, b: Index, c: Index) {
+  claim if serves(a, b) and serves(b, c) { serves(a, c) }
+}
+
+pub proof fn enforcing_is_transitive(a: Index, b: Index, c: Index) {
+  claim if enforces(a, b) and enforces(b, c) { enforces(a, c) }
+}
+
+// R1: the index doesn't let its table hold both of these rows.
+pub spec fn forbids(index: Index, first: Row, second: Row) -> Bool {
+  index.is_unique
+    and satisfies(first, index.predicate.conditions)
+    and satisfies(second, index.predicate.conditions)
+    and every key in index.keys {
+      first.cell(key.column) is not :null and first.cell(key.column) == second.cell(key.column)
+    }
+}
+
+// Relying on an enforcer never lets in a pair of rows that the enforced index kept out.
+pub proof fn enforcer_admits_no_duplicates(a: Index, b: Index, first: Row, second: Row) {
+  claim if enforces(a, b) and forbids(b, first, second) { forbids(a, first, second) }
+}
