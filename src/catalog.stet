@@ -1,0 +1,113 @@
+// The library: a catalog of indexes, and the operations on it. Every function is pure. One that
+// changes a catalog takes it and returns the next, which copies nothing unless the caller keeps the
+// old one too.
+
+import ./indexes { Index, Mismatch, enforces, path_mismatch, serves, unique_mismatch }
+import ./problems { Problem }
+
+part proofs/catalog
+
+// Indexes sit in numbered slots, in catalog order. Since an index only ever stands in for one on
+// its own table, no search has to look beyond that table's slots.
+pub type Catalog {
+  slots: List<Index?> = [],
+  slot_by_name: Map<Text, Size> = Map(),
+  slots_by_table: Map<Text, List<Size>> = Map(),  // Each list is in catalog order.
+}
+  claim has_true_names(@slots, @slot_by_name)
+  claim has_true_tables(@slots, @slots_by_table)
+
+pub fn Catalog.new() -> Catalog {
+  claim result.indexes() == []
+
+  Catalog {}
+}
+
+// The catalog as the spec sees it. The claims of the operations are all stated in these terms.
+pub spec fn Catalog.indexes(self) -> [Index] { filled(@slots) }
+
+pub spec fn Catalog.has(self, name: Str) -> Bool {
+  any index in @indexes() { index.name == name }
+}
+
+fn Catalog.index_at(self, slot: Size) -> read Index {
+  proved require slot < @slots.size and @slots[slot] is not none
+
+  @slots[slot] else panic("the lookup tables only refer to filled slots")
+}
+
+fn Catalog.push(edit self, take index: Index) {
+  proved require not @slot_by_name.has(index.name)
+  claim @slots == old @slots + [some(index)]
+  claim @indexes() == (old self).indexes() + [index]
+
+  @slot_by_name[index.name] = @slots.size
+  @slots_by_table.get_or_insert(index.table, []).push(@slots.size)
+  @slots.push(index)
+}
+
+// Returns the catalog with the index at its end, or else the same catalog and what's wrong.
+pub fn add(take catalog: Catalog, take index: Index) -> (Catalog, Problem?) {
+  claim if result.1 is none {
+    result.0.indexes() == (old catalog).indexes() + [index]
+  } else {
+    identical(result.0, old catalog)
+  }
+
+  if catalog.refusal(index) is some(problem) { return (catalog, problem) }
+  catalog.push(index)
+  (catalog, none)
+}
+
+fn Catalog.refusal(self, index: Index) -> Problem? {
+  claim if result is none { not @slot_by_name.has(index.name) }
+
+  if problems.in_index(index) is some(problem) { return problem }
+  if @slots_by_table.get(index.table) is some(slots)
+      and slots.size >= problems.max_indexes_per_table {
+    return :limit
+  }
+
+  if @slot_by_name.has(index.name) { return :duplicate }
+  if index.predicate.is_contradiction { return :contradiction }
+  none
+}
+
+// Returns the names in catalog order.
+pub fn list(catalog: Catalog) -> List<Text> {
+  claim result == catalog.indexes().map(index => index.name)
+
+  var names = List<Text>()
+  for at, slot in catalog.slots {
+    invariant names == filled(catalog.slots[..at]).map(index => index.name)
+
+    if slot is some(index) { names.push(index.name) }
+  }
+
+  names
+}
+
+pub type Answer = yes | no(Mismatch)
+
+// There's no answer about uniqueness if the covered index isn't unique.
+pub type Coverage = compared(path: Answer, uniqueness: Answer?) | failed(Problem)
+
+// Says whether the index named a serves and enforces the one named b.
+pub fn covers(catalog: Catalog, a: Str, b: Str) -> Coverage {
+  (some(a_slot), some(b_slot)) = (catalog.slot_by_name.get(a), catalog.slot_by_name.get(b))
+    else return :failed(lookup_problem([a, b]))
+
+  (cover, covered) = (catalog.index_at(a_slot), catalog.index_at(b_slot))
+  :compared(
+    answer(path_mismatch(cover, covered)),
+    if covered.is_unique { answer(unique_mismatch(cover, covered)) } else { none },
+  )
+}
+
+fn answer(mismatch: Mismatch?) -> Answer {
+  if mismatch is some(test) { :no(test) } else { :yes }
+}
+
+// The problem with some names that aren't all in the catalog. Those that are there are well formed,
+// so forms only need checking once a lookup has failed.
+fn lookup_problem(names: [Str]) -> Problem { problems.in_names(names) else :unknown }

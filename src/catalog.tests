@@ -1,0 +1,91 @@
+import ./indexes { Key }
+import ./predicates { Condition, Predicate }
+import ./samples { above, plain, unique_on }
+
+fn catalog_of(all: [Index]) -> Catalog {
+  var catalog = Catalog()
+  for index in all {
+    (next, problem) = add(catalog, index)
+    expect problem is none
+    catalog = next
+  }
+
+  catalog
+}
+
+fn problem_adding(index: Index) -> Problem? { add(catalog_of([plain("taken", "x")]), index).1 }
+
+fn with_conditions(take conditions: List<Condition>, take index: Index) -> Index {
+  Index { ..index, predicate: Predicate(conditions) }
+}
+
+fn contradictory(take index: Index) -> Index {
+  with_conditions(
+    [Condition { column: "n", test: :is_null }] + above(0, index).predicate.conditions,
+    index,
+  )
+}
+
+test "indexes are listed in order of addition, whatever their tables" {
+  catalog = catalog_of([plain("z", "x"), Index { ..plain("a", "x"), table: "u" }, plain("Z", "x")])
+  expect list(catalog) == ["z", "a", "Z"]
+  expect list(add(catalog, plain("b", "x")).0) == ["z", "a", "Z", "b"]
+  expect list(catalog) == ["z", "a", "Z"]
+}
+
+test "a name of the wrong form is malformed wherever it is" {
+  name = each("", "1a", ".a", "a-b", "a b", "é")
+  good = plain("a", "x")
+  expect problem_adding(Index { ..good, name }) == :malformed
+  expect problem_adding(Index { ..good, table: name }) == :malformed
+  expect problem_adding(Index { ..good, keys: [Key { column: name }] }) == :malformed
+  expect problem_adding(with_conditions([Condition { column: name, test: :is_null }], good))
+    == :malformed
+  expect covers(catalog_of([good]), "a", name) == :failed(:malformed)
+}
+
+test "keys can't be absent or repeated" {
+  expect problem_adding(plain("a", each("", "x x", "x y -x"))) == :malformed
+}
+
+test "each limit can be reached, but not passed" {
+  excess = each(0, 1)
+  expected: Problem? = if excess == 0 { none } else { :limit }
+  name = "n".repeat(128 + excess)
+  good = plain("_a.1", "x")
+  on_name = Condition { column: name, test: :is_null }
+  on_n = Condition { column: "n", test: :is_null }
+  expect problem_adding(Index { ..good, name }) == expected
+  expect problem_adding(Index { ..good, table: name }) == expected
+  expect problem_adding(plain("a", name)) == expected
+  expect problem_adding(with_conditions([on_name], good)) == expected
+  expect problem_adding(plain("a", List.filled_by(32 + excess, i => "c{i}").join(" "))) == expected
+  expect problem_adding(with_conditions(List.filled(32 + excess, on_n), good)) == expected
+  expect problem_adding(above(999_999_999_999_999_999 + excess, good)) == expected
+  expect problem_adding(above(-999_999_999_999_999_999 - excess, good)) == expected
+  expect covers(Catalog(), "a", name) == :failed(expected else :unknown)
+}
+
+test "a table holds 1,000 indexes" {
+  full = catalog_of(List.filled_by(1000, i => plain("i{i}", "x")))
+  expect add(full, plain("extra", "x")).1 == :limit
+  expect add(full, plain("i0", "x")).1 == :limit
+  expect add(full, Index { ..plain("extra", "x"), table: "u" }).1 is none
+}
+
+test "the first problem that applies is the one that's reported" {
+  long = "n".repeat(129)
+  expect problem_adding(contradictory(plain("taken", "{long} 1"))) == :malformed
+  expect problem_adding(contradictory(plain("taken", long))) == :limit
+  expect problem_adding(contradictory(Index { ..plain("taken", "x"), table: "u" })) == :duplicate
+  expect problem_adding(contradictory(plain("free", "x"))) == :contradiction
+}
+
+test "covers answers about uniqueness only for a unique index" {
+  catalog = catalog_of([unique_on("u", "a"), unique_on("v", "a b"), plain("w", "a b c")])
+  expect covers(catalog, "w", "v") == :compared(:yes, :no(:plain))
+  expect covers(catalog, "u", "v") == :compared(:no(:columns), :yes)
+  expect covers(catalog, "u", "u") == :compared(:yes, :yes)
+  expect covers(catalog, "v", "w") == :compared(:no(:columns), none)
+  expect covers(catalog, "v", "W") == :failed(:unknown)
+}
