@@ -1,6 +1,6 @@
 // Why an operation fails, and the forms and limits that its input has to meet.
 
-import ./indexes { Index }
+import ./indexes { Index, Key }
 
 // The earliest that applies is the one reported. Only the driver's lines can be `missing` a word.
 pub type Problem = missing | malformed | limit | duplicate | contradiction | unknown
@@ -19,6 +19,10 @@ pub fn is_name(word: [u8]) -> Bool {
   word.first() is some('a'..='z' | 'A'..='Z' | '_') and word.skip(1, name_characters) == word.size
 }
 
+pub fn repeats_a_column(keys: [Key]) -> Bool {
+  Set.of(keys.map(key => key.column[..])).size < keys.size
+}
+
 // Returns what's wrong with the form or the size of these names, if anything.
 pub fn in_names(names: [Str]) -> Problem? {
   if not names.all(name => is_name(name)) { return :malformed }
@@ -28,10 +32,10 @@ pub fn in_names(names: [Str]) -> Problem? {
 
 // Returns what's wrong with the form or the size of an index, if anything.
 pub fn in_index(index: Index) -> Problem? {
-  var names: List<Str> = index.keys.map(key => key.column[..])
-  if names.is_empty() or Set.of(names).size < names.size { return :malformed }
+  if index.keys.is_empty() or repeats_a_column(index.keys) { return :malformed }
 
   conditions = index.predicate.conditions
+  var names: List<Str> = index.keys.map(key => key.column[..])
   names.push(index.name)
   names.push(index.table)
   for condition in conditions { names.push(condition.column) }
