@@ -20,3 +20,4 @@
 - Only a CR that's directly before an LF is part of a line's end. Any other CR, like a form feed or
   a byte-order mark, is part of a word, and so makes it malformed.
 - A comment may hold any bytes, even ones that aren't UTF-8.
+- If standard input can't be read, the driver says so on standard error and exits with 1.
