@@ -26,8 +26,22 @@ pub fn Catalog.new() -> Catalog {
 // The catalog as the spec sees it. The claims of the operations are all stated in these terms.
 pub spec fn Catalog.indexes(self) -> [Index] { filled(@slots) }
 
-pub spec fn Catalog.has(self, name: Str) -> Bool {
-  any index in @indexes() { index.name == name }
+pub spec fn Catalog.knows(self, names: [Text]) -> Bool {
+  every name in names {
+    any index in @indexes() { index.name == name }
+  }
+}
+
+// R5 and R6
+pub spec fn is_safe(indexes: [Index], names: [Text]) -> Bool {
+  every member in indexes {
+    if names.has(member.name) {
+      not member.is_pinned
+        and (any other in indexes { not names.has(other.name) and serves(other, member) })
+        and (not member.is_unique
+          or any other in indexes { not names.has(other.name) and enforces(other, member) })
+    }
+  }
 }
 
 fn Catalog.index_at(self, slot: Size) -> read Index {
@@ -111,3 +125,77 @@ fn answer(mismatch: Mismatch?) -> Answer {
 // The problem with some names that aren't all in the catalog. Those that are there are well formed,
 // so forms only need checking once a lookup has failed.
 fn lookup_problem(names: [Str]) -> Problem { problems.in_names(names) else :unknown }
+
+// Why a member of a set can't be removed.
+pub type Fault = pinned | path | unique
+pub type Verdict = safe | unsafe(name: Text, fault: Fault) | failed(Problem)
+
+// Says whether the named indexes can all be removed together. Repeated names count once.
+pub fn check(catalog: Catalog, names: [Text]) -> Verdict {
+  claim (result is :failed(_)) == not catalog.knows(names)
+
+  // P2
+  claim (result is :safe) == (catalog.knows(names) and is_safe(catalog.indexes(), names))
+
+  members =
+    catalog.slots_named(names) else return :failed(lookup_problem(names.map(name => name[..])))
+  proof safe_by_slots(catalog.slots, members, names)
+  for slot in members.keys().sorted() {
+    member = catalog.index_at(slot)
+    if catalog.fault(member, members) is some(fault) { return :unsafe(member.name, fault) }
+  }
+
+  :safe
+}
+
+// Returns none if any of the names is unknown.
+fn Catalog.slots_named(self, names: [Text]) -> Set<Size>? {
+  claim (result is not none) == @knows(names)
+  claim if result is some(members) { are_named(@slots, members, names) }
+
+  proof filled_has_just_the_slots(@slots)
+  var members = Set<Size>()
+  for at, name in names {
+    invariant are_named(@slots, members, names[..at])
+    invariant every known in names[..at] { @slot_by_name.has(known) }
+
+    members.add(try @slot_by_name.get(name))
+  }
+
+  members
+}
+
+// Returns the first reason of R6 that keeps this member from going with the others.
+fn Catalog.fault(self, member: Index, members: Set<Size>) -> Fault? {
+  claim (result is none) == can_go(@slots, member, members)
+
+  if member.is_pinned { return :pinned }
+  if @stand_in(:serve, member, members) is none { return :path }
+  if member.is_unique and @stand_in(:enforce, member, members) is none { return :unique }
+  none
+}
+
+type Duty = serve | enforce
+
+// Returns the slot of the first index outside the set that can take over this duty from a member.
+fn Catalog.stand_in(self, duty: Duty, member: Index, members: Set<Size>) -> Size? {
+  claim (result is not none) == has_stand_in(@slots, duty, member, members)
+  claim if result is some(slot) { stands_in(@slots, slot, duty, member, members) }
+
+  candidates = try @slots_by_table.get(member.table)
+  for at, slot in candidates {
+    invariant every earlier in candidates[..at] {
+      not stands_in(@slots, earlier, duty, member, members)
+    }
+
+    if members.has(slot) { continue }
+    mismatch = match duty {
+      :serve => path_mismatch(@index_at(slot), member)
+      :enforce => unique_mismatch(@index_at(slot), member)
+    }
+
+    if mismatch is none { return slot }
+  }
+
+  none
+}

@@ -89,3 +89,25 @@ test "covers answers about uniqueness only for a unique index" {
   expect covers(catalog, "v", "w") == :compared(:no(:columns), none)
   expect covers(catalog, "v", "W") == :failed(:unknown)
 }
+
+test "twins can go one at a time, but not together" {
+  catalog = catalog_of([unique_on("a", "x"), unique_on("b", "x"), plain("c", "x y")])
+  expect check(catalog, ["a"]) == :safe and check(catalog, ["b", "b"]) == :safe
+  expect check(catalog, ["b", "a"]) == :unsafe("a", :unique)
+  expect check(catalog, []) == :safe
+}
+
+test "check reports the earliest member with a fault, and its first reason" {
+  pinned = Index { ..unique_on("d", "w"), is_pinned: true }
+  catalog = catalog_of([plain("a", "x"), plain("b", "x"), unique_on("c", "y"), pinned])
+  expect check(catalog, ["d", "c", "a"]) == :unsafe("c", :path)
+  expect check(catalog, ["d", "a"]) == :unsafe("d", :pinned)
+}
+
+test "a bad name fails a check, even if the rest is unsafe" {
+  catalog = catalog_of([plain("a", "x")])
+  long = "n".repeat(129)
+  expect check(catalog, ["a", "b"]) == :failed(:unknown)
+  expect check(catalog, ["a", "b", long]) == :failed(:limit)
+  expect check(catalog, ["a", "b", long, "1"]) == :failed(:malformed)
+}

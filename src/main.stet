@@ -42,6 +42,11 @@ fn run_line(edit catalog: Catalog, line: Str) {
         Console.print("path={answer_text(path)} unique={uniqueness.map(answer_text) else "none"}")
       :failed(problem) => fail problem
     }
+    :check(names) => match library.check(catalog, names) {
+      :safe => Console.print("safe")
+      :unsafe(name, fault) => Console.print("unsafe {name} {fault.name}")
+      :failed(problem) => fail problem
+    }
     :list => {
       var text = "indexes"
       for name in library.list(catalog) { text.add(" {name}") }

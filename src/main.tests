@@ -52,3 +52,14 @@ test "any argument is a usage error" with scenarios {
     each("extra", "--help", "''"),
   )
 }
+
+test "check takes one name or more" with scenarios {
+  expect_run(
+    "index a t x\nindex b t x\ncheck b\ncheck b a\ncheck\ncheck c 1\ncheck c\n",
+    CommandResult {
+      exit_code: 1,
+      stdout: "ok\nok\nsafe\nunsafe a path\nerror missing\nerror malformed\nerror unknown\n",
+      stderr: "line 5: missing\nline 6: malformed\nline 7: unknown\n",
+    },
+  )
+}

@@ -4,7 +4,7 @@ import ./indexes { Index, Key }
 import ./predicates { Condition, Operator, Predicate, Test }
 import ./problems { Problem }
 
-pub type Operation = add(Index) | covers(Str, Str) | list
+pub type Operation = add(Index) | covers(Str, Str) | check(List<Text>) | list
 
 const blanks = ascii_set(" \t")
 
@@ -28,6 +28,13 @@ fn Words.accept(edit self, keyword: Str) -> Bool { @peek() == keyword and @next(
 
 fn Words.name(edit self) -> Str { as_name(@next()) }
 
+// Reads the rest of the line, as one name or more.
+fn Words.names(edit self) -> List<Text> {
+  var names: List<Text> = [@name()]
+  while @peek() is not none { names.push(@name()) }
+  names
+}
+
 fn Words.end(self) {
   if @peek() is not none { fail Problem.malformed }
 }
@@ -44,6 +51,7 @@ pub fn parse(line: Str) -> Operation? {
   operation: Operation = match words.next() {
     "index" => :add(parse_index(edit words))
     "covers" => :covers(words.name(), words.name())
+    "check" => :check(words.names())
     "list" => :list
     else => fail Problem.malformed
   }

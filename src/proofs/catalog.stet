@@ -29,3 +29,52 @@ spec fn has_true_tables(slots: [Index?], slots_by_table: Map<Text, List<Size>>) 
       }
     }
 }
+
+proof fn filled_has_just_the_slots(slots: [Index?]) {
+  claim every slot in slots {
+    if slot is some(index) { filled(slots).has(index) }
+  }
+
+  claim every index in filled(slots) {
+    any slot in slots { slot == some(index) }
+  }
+}
+
+// The code works on sets of slots, and the promises speak of names. What follows says R6 for slots,
+// and shows that the two agree.
+
+spec fn are_named(slots: [Index?], members: Set<Size>, names: [Text]) -> Bool {
+  (every at in members { at < slots.size and slots[at] is not none }) and every at, slot in slots {
+    if slot is some(index) { members.has(at) == names.has(index.name) }
+  }
+}
+
+spec fn stands_in(slots: [Index?], at: Int, duty: Duty, member: Index, members: Set<Size>) -> Bool {
+  0 <= at < slots.size
+    and not members.has(at)
+    and slots[at] is some(other)
+    and if duty is :serve { serves(other, member) } else { enforces(other, member) }
+}
+
+spec fn has_stand_in(slots: [Index?], duty: Duty, member: Index, members: Set<Size>) -> Bool {
+  any at in 0..slots.size { stands_in(slots, at, duty, member, members) }
+}
+
+spec fn can_go(slots: [Index?], member: Index, members: Set<Size>) -> Bool {
+  not member.is_pinned
+    and has_stand_in(slots, :serve, member, members)
+    and (not member.is_unique or has_stand_in(slots, :enforce, member, members))
+}
+
+spec fn all_can_go(slots: [Index?], members: Set<Size>) -> Bool {
+  every at, slot in slots {
+    if members.has(at) and slot is some(member) { can_go(slots, member, members) }
+  }
+}
+
+proof fn safe_by_slots(slots: [Index?], members: Set<Size>, names: [Text]) {
+  require are_named(slots, members, names)
+  claim is_safe(filled(slots), names) == all_can_go(slots, members)
+
+  filled_has_just_the_slots(slots)
+}
