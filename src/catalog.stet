@@ -10,7 +10,7 @@ part proofs/catalog
 // Indexes sit in numbered slots, in catalog order. Since an index only ever stands in for one on
 // its own table, no search has to look beyond that table's slots.
 pub type Catalog {
-  slots: List<Index?> = [],
+  slots: List<Index?> = [],  // A drop leaves an empty slot, so that the others needn't move.
   slot_by_name: Map<Text, Size> = Map(),
   slots_by_table: Map<Text, List<Size>> = Map(),  // Each list is in catalog order.
 }
@@ -44,6 +44,12 @@ pub spec fn is_safe(indexes: [Index], names: [Text]) -> Bool {
   }
 }
 
+// One of these indexes serves this one and, if it's unique, one enforces it.
+pub spec fn is_covered(index: Index, indexes: [Index]) -> Bool {
+  (any other in indexes { serves(other, index) })
+    and (not index.is_unique or any other in indexes { enforces(other, index) })
+}
+
 fn Catalog.index_at(self, slot: Size) -> read Index {
   proved require slot < @slots.size and @slots[slot] is not none
 
@@ -52,8 +58,7 @@ fn Catalog.index_at(self, slot: Size) -> read Index {
 
 fn Catalog.push(edit self, take index: Index) {
   proved require not @slot_by_name.has(index.name)
-  claim @slots == old @slots + [some(index)]
-  claim @indexes() == (old self).indexes() + [index]
+  claim identical(@slots, old @slots + [some(index)])
 
   @slot_by_name[index.name] = @slots.size
   @slots_by_table.get_or_insert(index.table, []).push(@slots.size)
@@ -63,7 +68,7 @@ fn Catalog.push(edit self, take index: Index) {
 // Returns the catalog with the index at its end, or else the same catalog and what's wrong.
 pub fn add(take catalog: Catalog, take index: Index) -> (Catalog, Problem?) {
   claim if result.1 is none {
-    result.0.indexes() == (old catalog).indexes() + [index]
+    identical(result.0.indexes(), (old catalog).indexes() + [index])
   } else {
     identical(result.0, old catalog)
   }
@@ -198,4 +203,78 @@ fn Catalog.stand_in(self, duty: Duty, member: Index, members: Set<Size>) -> Size
   }
 
   none
+}
+
+pub type DropOutcome = dropped(count: Size) | unsafe(name: Text, fault: Fault) | failed(Problem)
+
+// Returns the catalog without the named indexes if check finds that safe, or else the same catalog.
+pub fn drop(take catalog: Catalog, names: [Text]) -> (Catalog, DropOutcome) {
+  spec before = (old catalog).indexes()
+  spec after = result.0.indexes()
+
+  // P4
+  claim if (old catalog).knows(names) and is_safe(before, names) {
+    identical(after, before.filter(index => not names.has(index.name)))
+      and result.1 is :dropped(count)
+      and count == before.size - after.size
+  } else {
+    identical(result.0, old catalog) and result.1 is not :dropped(_)
+  }
+
+  // Whatever is asked for, no access path, uniqueness constraint or pinned index is lost.
+  claim every index in before { is_covered(index, after) }
+  claim every index in before {
+    if index.is_pinned {
+      any kept in after { identical(kept, index) }
+    }
+  }
+
+  match check(catalog, names) {
+    :safe => {}
+    :unsafe(name, fault) => return (catalog, :unsafe(name, fault))
+    :failed(problem) => return (catalog, :failed(problem))
+  }
+
+  var count: Size = 0
+  for at, name in names {
+    invariant identical(catalog.indexes(), before.filter(index => not names[..at].has(index.name)))
+    invariant count == before.size - catalog.indexes().size
+
+    proof filters_combine(before, names, at)
+    if catalog.remove(name) { count += 1 }
+  }
+
+  // Waiting until most slots are empty keeps the cost of this constant for each index dropped.
+  if catalog.slots.size > 2 * catalog.slot_by_name.size { catalog = compacted(catalog) }
+  (catalog, :dropped(count))
+}
+
+// Returns false if there's no such index.
+fn Catalog.remove(edit self, name: Text) -> Bool {
+  claim identical(@indexes(), (old self).indexes().filter(index => index.name != name))
+  claim @indexes().size == (old self).indexes().size - Int(result)
+
+  proof filled_has_just_the_slots(@slots)
+  slot = @slot_by_name.swap_remove(name) else return false
+  proof emptying_filters(@slots, slot, name)
+  index = @slots[slot].take() else panic("the lookup tables only refer to filled slots")
+  @slots_by_table[index.table].retain(other => other != slot)
+  true
+}
+
+fn compacted(take catalog: Catalog) -> Catalog {
+  claim identical(result.indexes(), (old catalog).indexes())
+
+  spec slots = catalog.slots
+  var compact = Catalog()
+  for at, slot in take catalog.slots {
+    invariant identical(compact.indexes(), filled(slots[..at]))
+    invariant every name, _ in compact.slot_by_name {
+      any i in 0..at { slots[i] is some(index) and index.name == name }
+    }
+
+    if take slot is some(index) { compact.push(index) }
+  }
+
+  compact
 }

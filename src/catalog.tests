@@ -111,3 +111,27 @@ test "a bad name fails a check, even if the rest is unsafe" {
   expect check(catalog, ["a", "b", long]) == :failed(:limit)
   expect check(catalog, ["a", "b", long, "1"]) == :failed(:malformed)
 }
+
+test "a drop removes the whole set or nothing" {
+  catalog = catalog_of([plain("a", "x"), plain("b", "x"), plain("c", "y"), plain("d", "x")])
+  (smaller, outcome) = drop(catalog, ["d", "a", "d"])
+  expect outcome == :dropped(2) and list(smaller) == ["b", "c"]
+  expect drop(catalog, ["a", "c"]) == (catalog, DropOutcome.unsafe("c", :path))
+  expect drop(catalog, ["a", "e"]) == (catalog, DropOutcome.failed(:unknown))
+  expect drop(catalog, []) == (catalog, DropOutcome.dropped(0))
+}
+
+test "a drop frees its name, and its place on a full table" {
+  full = catalog_of(List.filled_by(1000, i => plain("i{i}", "x")))
+  (refilled, problem) = add(drop(full, ["i0"]).0, plain("i0", "y"))
+  expect problem is none and list(refilled) == list(full)[1..] + ["i0"]
+  expect add(refilled, plain("extra", "x")).1 == :limit
+}
+
+test "adding and dropping over and over doesn't pile up empty slots" {
+  var catalog = catalog_of([plain("i0", "x"), plain("other", "y")])
+  for i in 1..=50 {
+    catalog = drop(add(catalog, plain("i{i}", "x")).0, ["i{i - 1}"]).0
+    expect list(catalog) == ["other", "i{i}"] and catalog.slots.size <= 4
+  }
+}

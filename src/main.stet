@@ -5,7 +5,7 @@ must only panic explicitly
 import io
 import streams
 import system
-import ./catalog as library { Answer, Catalog }
+import ./catalog as library { Answer, Catalog, Fault }
 import ./operations { Operation }
 import ./problems { Problem }
 
@@ -44,8 +44,17 @@ fn run_line(edit catalog: Catalog, line: Str) {
     }
     :check(names) => match library.check(catalog, names) {
       :safe => Console.print("safe")
-      :unsafe(name, fault) => Console.print("unsafe {name} {fault.name}")
+      :unsafe(name, fault) => print_unsafe(name, fault)
       :failed(problem) => fail problem
+    }
+    :drop(names) => {
+      (next, outcome) = library.drop(replace(edit catalog, Catalog()), names)
+      catalog = next
+      match outcome {
+        :dropped(count) => Console.print("dropped {count}")
+        :unsafe(name, fault) => print_unsafe(name, fault)
+        :failed(problem) => fail problem
+      }
     }
     :list => {
       var text = "indexes"
@@ -54,6 +63,8 @@ fn run_line(edit catalog: Catalog, line: Str) {
     }
   }
 }
+
+fn print_unsafe(name: Str, fault: Fault) { Console.print("unsafe {name} {fault.name}") }
 
 fn answer_text(answer: Answer) -> Text {
   match answer {

@@ -63,3 +63,10 @@ test "check takes one name or more" with scenarios {
     },
   )
 }
+
+test "drop prints how many went, or why none can" with scenarios {
+  expect_output(
+    "index a t x\nindex b t x\ndrop a b\ndrop a a\nindex a t y\nlist\n",
+    "ok\nok\nunsafe a path\ndropped 1\nok\nindexes b a\n",
+  )
+}

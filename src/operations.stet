@@ -4,7 +4,7 @@ import ./indexes { Index, Key }
 import ./predicates { Condition, Operator, Predicate, Test }
 import ./problems { Problem }
 
-pub type Operation = add(Index) | covers(Str, Str) | check(List<Text>) | list
+pub type Operation = add(Index) | covers(Str, Str) | check(List<Text>) | drop(List<Text>) | list
 
 const blanks = ascii_set(" \t")
 
@@ -52,6 +52,7 @@ pub fn parse(line: Str) -> Operation? {
     "index" => :add(parse_index(edit words))
     "covers" => :covers(words.name(), words.name())
     "check" => :check(words.names())
+    "drop" => :drop(words.names())
     "list" => :list
     else => fail Problem.malformed
   }

@@ -32,11 +32,13 @@ spec fn has_true_tables(slots: [Index?], slots_by_table: Map<Text, List<Size>>) 
 
 proof fn filled_has_just_the_slots(slots: [Index?]) {
   claim every slot in slots {
-    if slot is some(index) { filled(slots).has(index) }
+    if slot is some(index) {
+      any other in filled(slots) { identical(other, index) }
+    }
   }
 
   claim every index in filled(slots) {
-    any slot in slots { slot == some(index) }
+    any slot in slots { identical(slot, some(index)) }
   }
 }
 
@@ -77,4 +79,34 @@ proof fn safe_by_slots(slots: [Index?], members: Set<Size>, names: [Text]) {
   claim is_safe(filled(slots), names) == all_can_go(slots, members)
 
   filled_has_just_the_slots(slots)
+}
+
+// Emptying the only slot that has a name takes just that index out of the list.
+proof fn emptying_filters(slots: [Index?], at: Int, name: Text) {
+  require 0 <= at < slots.size, slots[at] is not none
+  require every i, slot in slots {
+    if slot is some(index) { (index.name == name) == (i == at) }
+  }
+
+  claim identical(
+    filled(slots.with_item_at(at, none)),
+    filled(slots).filter(index => index.name != name),
+  )
+  claim filled(slots.with_item_at(at, none)).size == filled(slots).size - 1
+
+  rest = slots[..slots.size - 1]
+  if at < rest.size { emptying_filters(rest, at, name) } else { filled_has_just_the_slots(rest) }
+}
+
+// Removing names one at a time is the same as removing them all at once.
+proof fn filters_combine(indexes: [Index], names: [Text], at: Int) {
+  require 0 <= at < names.size
+  claim identical(
+    indexes
+      .filter(index => not names[..at].has(index.name))
+      .filter(index => index.name != names[at]),
+    indexes.filter(index => not names[..at + 1].has(index.name)),
+  )
+
+  if indexes.size > 0 { filters_combine(indexes[..indexes.size - 1], names, at) }
 }
