@@ -278,3 +278,76 @@ fn compacted(take catalog: Catalog) -> Catalog {
 
   compact
 }
+
+// An index to remove, and the kept ones that take over from it. Only a unique one has an enforcer.
+pub data Removal { name: Text, served_by: Text, enforced_by: Text? = none }
+
+// The removals are in catalog order. `kept` counts the other indexes.
+pub data Plan { removals: List<Removal>, kept: Size }
+
+// The set that's proposed, ready for check or drop.
+pub fn Plan.names(self) -> List<Text> { @removals.map(removal => removal.name) }
+
+// Proposes as many removals as are safe together, and prefers to keep earlier indexes (R7 and R8).
+pub fn plan(catalog: Catalog) -> Plan {
+  spec names = result.removals.map(removal => removal.name)
+
+  // P3
+  claim catalog.knows(names) and is_safe(catalog.indexes(), names)
+  claim every index in catalog.indexes() {
+    if not names.has(index.name) { not is_safe(catalog.indexes(), names + [index.name]) }
+  }
+
+  members = catalog.removable()
+  var removals = List<Removal>(), kept: Size = 0
+  for at, slot in catalog.slots {
+    invariant lists_members(catalog.slots, members, at, removals.map(removal => removal.name))
+
+    index = slot else continue
+    if members.has(at) { removals.push(catalog.removal(index, members)) } else { kept += 1 }
+  }
+
+  proof plan_by_slots(catalog.slots, members, removals.map(removal => removal.name))
+  Plan { removals, kept }
+}
+
+// Returns the slots that R7 puts in the set. It only has to ask whether the newcomer can go:
+// serving and enforcing are transitive, so its stand-ins can take over any member that relied on
+// it.
+fn Catalog.removable(self) -> Set<Size> {
+  claim every at in result { at < @slots.size and @slots[at] is not none }
+  claim all_can_go(@slots, result)
+  claim every at in 0..@slots.size { result.has(at) or must_stay(@slots, at, result) }
+
+  var members = Set<Size>()
+  for at, slot in reverse @slots {
+    invariant every member in members { at <= member < @slots.size and @slots[member] is not none }
+    invariant all_can_go(@slots, members)
+    invariant every i in at..@slots.size { members.has(i) or must_stay(@slots, i, members) }
+
+    index = slot else continue
+    spec before = members
+    members.add(at)
+    proof stand_ins_take_over(@slots, before, members, at)
+    if @fault(index, members) is not none { members.swap_remove(at) }
+  }
+
+  members
+}
+
+fn Catalog.removal(self, member: Index, members: Set<Size>) -> Removal {
+  proved require can_go(@slots, member, members)
+  claim result.name == member.name
+
+  Removal {
+    name: member.name,
+    served_by: @stand_in_name(:serve, member, members),
+    enforced_by: if member.is_unique { @stand_in_name(:enforce, member, members) } else { none },
+  }
+}
+
+fn Catalog.stand_in_name(self, duty: Duty, member: Index, members: Set<Size>) -> Text {
+  proved require has_stand_in(@slots, duty, member, members)
+
+  @index_at(@stand_in(duty, member, members) else panic("a safe set's members have stand-ins")).name
+}

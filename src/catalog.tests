@@ -1,5 +1,5 @@
 import ./indexes { Key }
-import ./predicates { Condition, Predicate }
+import ./predicates { Condition, Predicate, Test }
 import ./samples { above, plain, unique_on }
 
 fn catalog_of(all: [Index]) -> Catalog {
@@ -134,4 +134,35 @@ test "adding and dropping over and over doesn't pile up empty slots" {
     catalog = drop(add(catalog, plain("i{i}", "x")).0, ["i{i - 1}"]).0
     expect list(catalog) == ["other", "i{i}"] and catalog.slots.size <= 4
   }
+}
+
+test "the path and the constraint may pass to different indexes" {
+  catalog = catalog_of([unique_on("u1", "a"), unique_on("u2", "a b"), plain("w", "a b c")])
+  expect plan(catalog)
+    == Plan { removals: [Removal { name: "u2", served_by: "w", enforced_by: "u1" }], kept: 2 }
+}
+
+test "of identical indexes the earliest stays, unless a pinned one has to" {
+  twins = [plain("a", "x"), plain("b", "x"), plain("c", "x")]
+  expect plan(catalog_of(twins)).names() == ["b", "c"]
+  expect plan(catalog_of(twins + [Index { ..plain("d", "x"), is_pinned: true }])).names()
+    == ["a", "b", "c"]
+}
+
+test "a plan names stand-ins that it keeps, and leaves nothing more to remove" {
+  catalog = catalog_of([plain("a", "x"), plain("b", "x y"), plain("c", "x y z"), plain("d", "x w")])
+  proposed = plan(catalog)
+  expect proposed.removals
+    == [Removal { name: "a", served_by: "c" }, Removal { name: "b", served_by: "c" }]
+  expect plan(drop(catalog, proposed.names()).0) == Plan { removals: [], kept: 2 }
+}
+
+test "two predicates aren't merged to cover a third" {
+  halves = [Test.is_null, Test.is_not_null].map(
+    test => with_conditions(
+      [Condition { column: "n", test }],
+      plain(if test is :is_null { "null" } else { "set" }, "x y"),
+    )
+  )
+  expect plan(catalog_of(halves + [plain("whole", "x")])).removals == []
 }

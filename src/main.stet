@@ -5,7 +5,7 @@ must only panic explicitly
 import io
 import streams
 import system
-import ./catalog as library { Answer, Catalog, Fault }
+import ./catalog as library { Answer, Catalog, Fault, Plan }
 import ./operations { Operation }
 import ./problems { Problem }
 
@@ -42,6 +42,7 @@ fn run_line(edit catalog: Catalog, line: Str) {
         Console.print("path={answer_text(path)} unique={uniqueness.map(answer_text) else "none"}")
       :failed(problem) => fail problem
     }
+    :plan => print_plan(library.plan(catalog))
     :check(names) => match library.check(catalog, names) {
       :safe => Console.print("safe")
       :unsafe(name, fault) => print_unsafe(name, fault)
@@ -62,6 +63,15 @@ fn run_line(edit catalog: Catalog, line: Str) {
       Console.print(text)
     }
   }
+}
+
+fn print_plan(plan: Plan) {
+  for removal in plan.removals {
+    suffix = if removal.enforced_by is some(name) { " unique={name}" } else { "" }
+    Console.print("remove {removal.name} path={removal.served_by}{suffix}")
+  }
+
+  Console.print("kept {plan.kept} removed {plan.removals.size}")
 }
 
 fn print_unsafe(name: Str, fault: Fault) { Console.print("unsafe {name} {fault.name}") }

@@ -70,3 +70,229 @@ test "drop prints how many went, or why none can" with scenarios {
     "ok\nok\nunsafe a path\ndropped 1\nok\nindexes b a\n",
   )
 }
+
+// The examples that came with the spec. The one with an argument is among the tests above.
+
+test "example: a prefix is served by a longer index on its own table" with scenarios {
+  expect_output(
+    """
+      index a t x
+      index b t x,y
+      index c t y
+      index d u x
+      covers b d
+      covers b c
+      plan
+
+      """,
+    """
+      ok
+      ok
+      ok
+      ok
+      path=no:table unique=none
+      path=no:columns unique=none
+      remove a path=b
+      kept 3 removed 1
+
+      """,
+  )
+}
+
+test "example: directions must be all the same or all opposite" with scenarios {
+  expect_output(
+    """
+      index a t x,y:desc
+      index b t x:desc,y:asc
+      index c t x,y
+      covers a b
+      covers a c
+      plan
+
+      """,
+    """
+      ok
+      ok
+      ok
+      path=yes unique=none
+      path=no:direction unique=none
+      remove b path=a
+      kept 2 removed 1
+
+      """,
+  )
+}
+
+test "example: unique twins can't both be dropped" with scenarios {
+  expect_output(
+    """
+      index a t x unique
+      index b t x unique
+      index c t x,y
+      check a
+      check a b
+      drop a b
+      list
+      plan
+      drop b b
+      list
+
+      """,
+    """
+      ok
+      ok
+      ok
+      safe
+      unsafe a unique
+      unsafe a unique
+      indexes a b c
+      remove b path=a unique=a
+      kept 2 removed 1
+      dropped 1
+      indexes a c
+
+      """,
+  )
+}
+
+test "example: the path and the constraint go to different indexes" with scenarios {
+  expect_output(
+    """
+      index u1 t a unique
+      index u2 t a,b unique
+      index w t a,b,c
+      covers w u2
+      covers u1 u2
+      plan
+
+      """,
+    """
+      ok
+      ok
+      ok
+      path=yes unique=no:plain
+      path=no:columns unique=yes
+      remove u2 path=w unique=u1
+      kept 2 removed 1
+
+      """,
+  )
+}
+
+test "example: a wider predicate serves narrower ones" with scenarios {
+  expect_output(
+    """
+      index p t x where n > 5
+      index q t x where n >= 6
+      index r t x where n is not null
+      index s t x where n is null
+      covers q p
+      covers p r
+      plan
+
+      """,
+    """
+      ok
+      ok
+      ok
+      ok
+      path=yes unique=none
+      path=no:predicate unique=none
+      remove p path=r
+      remove q path=r
+      kept 2 removed 2
+
+      """,
+  )
+}
+
+test "example: a pinned index stays" with scenarios {
+  expect_output(
+    """
+      index a t x
+      index b t x,y
+      index c t x,y,z
+      index d t x pinned
+      plan
+      check d
+      check c b
+
+      """,
+    """
+      ok
+      ok
+      ok
+      ok
+      remove a path=c
+      remove b path=c
+      kept 2 removed 2
+      unsafe d pinned
+      unsafe b path
+
+      """,
+  )
+}
+
+test "example: a full unique index replaces a partial one" with scenarios {
+  expect_output(
+    """
+      index live users email unique where deleted is null
+      index full users email unique
+      covers live full
+      plan
+
+      """,
+    """
+      ok
+      ok
+      path=no:predicate unique=no:predicate
+      remove live path=full unique=full
+      kept 1 removed 1
+
+      """,
+  )
+}
+
+test "example: comments, blank lines, CRLF and a last line with no end" with scenarios {
+  expect_output("# nothing yet\n\nplan\r\nlist", "kept 0 removed 0\nindexes\n")
+}
+
+test "example: failures change nothing" with scenarios {
+  expect_run(
+    """
+      index a t
+      index a t x,x
+      index a t x where n > 5 and n < 6
+      index a t x
+      index a u y
+      drop a zz
+      list
+
+      """,
+    CommandResult {
+      exit_code: 1,
+      stdout: "error missing\nerror malformed\nerror contradiction\nok\nerror duplicate\nerror unknown\nindexes a\n",
+      stderr: "line 1: missing\nline 2: malformed\nline 3: contradiction\nline 5: duplicate\nline 6: unknown\n",
+    },
+  )
+}
+
+test "example: numbers and word counts are checked" with scenarios {
+  expect_run(
+    """
+      index a t x where n = 1234567890123456789
+      index a t x where n =
+      index a t x where n = 1.5
+      index a t x where n >= -999999999999999999
+      check
+      plan now
+      list
+
+      """,
+    CommandResult {
+      exit_code: 1,
+      stdout: "error limit\nerror missing\nerror malformed\nok\nerror missing\nerror malformed\nindexes a\n",
+      stderr: "line 1: limit\nline 2: missing\nline 3: malformed\nline 5: missing\nline 6: malformed\n",
+    },
+  )
+}

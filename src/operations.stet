@@ -4,7 +4,13 @@ import ./indexes { Index, Key }
 import ./predicates { Condition, Operator, Predicate, Test }
 import ./problems { Problem }
 
-pub type Operation = add(Index) | covers(Str, Str) | check(List<Text>) | drop(List<Text>) | list
+pub type Operation =
+  | add(Index)
+  | covers(Str, Str)
+  | plan
+  | check(List<Text>)
+  | drop(List<Text>)
+  | list
 
 const blanks = ascii_set(" \t")
 
@@ -51,6 +57,7 @@ pub fn parse(line: Str) -> Operation? {
   operation: Operation = match words.next() {
     "index" => :add(parse_index(edit words))
     "covers" => :covers(words.name(), words.name())
+    "plan" => :plan
     "check" => :check(words.names())
     "drop" => :drop(words.names())
     "list" => :list

@@ -110,3 +110,48 @@ proof fn filters_combine(indexes: [Index], names: [Text], at: Int) {
 
   if indexes.size > 0 { filters_combine(indexes[..indexes.size - 1], names, at) }
 }
+
+// The index in this slot, if any, would have a fault of its own if it joined the set.
+spec fn must_stay(slots: [Index?], at: Int, members: Set<Size>) -> Bool {
+  if 0 <= at < slots.size and slots[at] is some(index) {
+    index.is_pinned
+      or (every i in 0..slots.size { i == at or not stands_in(slots, i, :serve, index, members) })
+      or (index.is_unique and every i in 0..slots.size {
+        i == at or not stands_in(slots, i, :enforce, index, members)
+      })
+  }
+}
+
+// A safe set stays safe when it gains a member that can go itself.
+proof fn stand_ins_take_over(slots: [Index?], before: Set<Size>, after: Set<Size>, at: Size) {
+  require at < slots.size, all_can_go(slots, before)
+  require every i in 0..slots.size { after.has(i) == (before.has(i) or i == at) }
+  claim if slots[at] is some(index) and can_go(slots, index, after) { all_can_go(slots, after) }
+}
+
+// The names are those of the members that come before slot `end`.
+spec fn lists_members(slots: [Index?], members: Set<Size>, end: Int, names: [Text]) -> Bool {
+  (every name in names {
+    any slot in slots { slot is some(index) and index.name == name }
+  })
+    and every at, slot in slots {
+      if slot is some(index) { names.has(index.name) == (at < end and members.has(at)) }
+    }
+}
+
+proof fn plan_by_slots(slots: [Index?], members: Set<Size>, names: [Text]) {
+  require are_named(slots, members, names), all_can_go(slots, members)
+  require lists_members(slots, members, slots.size, names)
+  require every at in 0..slots.size { members.has(at) or must_stay(slots, at, members) }
+  claim every name in names {
+    any index in filled(slots) { index.name == name }
+  }
+
+  claim is_safe(filled(slots), names)
+  claim every kept in filled(slots) {
+    if not names.has(kept.name) { not is_safe(filled(slots), names + [kept.name]) }
+  }
+
+  filled_has_just_the_slots(slots)
+  safe_by_slots(slots, members, names)
+}
