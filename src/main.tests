@@ -1,6 +1,8 @@
 // These tests run the real main on a simulated machine.
 
 import server/scenarios { CommandResult, run_command }
+import ./model
+import ./sessions { session }
 
 fn expect_run(input: [u8], expected: CommandResult, arguments: Str = "") {
   scenarios.run(main, autostart: false, () => { expect run_command(arguments, input) == expected })
@@ -69,6 +71,81 @@ test "drop prints how many went, or why none can" with scenarios {
     "index a t x\nindex b t x\ndrop a b\ndrop a a\nindex a t y\nlist\n",
     "ok\nok\nunsafe a path\ndropped 1\nok\nindexes b a\n",
   )
+}
+
+type LineCount = Int where 0 <= it <= 80
+
+fn expect_as_model(input: [u8]) {
+  expected = model.run(input)
+  exit_code = if expected.stderr.is_empty() { 0 } else { 1 }
+  expect_run(input, CommandResult { exit_code, stdout: expected.stdout, stderr: expected.stderr })
+}
+
+test "P6: the driver agrees with the model on random sessions" (seed: u64, lines: LineCount)
+    with scenarios {
+  expect_as_model(session(seed, lines) + "plan\nlist")
+}
+
+test "P6: the driver agrees with the model on damaged input" (
+  seed: u64,
+  damage: List<(u16, u8)>,
+  tail: List<u8>,
+) with scenarios {
+  var input = session(seed, 20).into_bytes()
+  for (at, byte) in damage { input[Int(at) % input.size] = byte }
+  expect_as_model(input + tail)
+}
+
+// What remains is the driver's word, and only the judging of it is the model's.
+test "P5: every index ever accepted is still served and enforced" (seed: u64, lines: LineCount)
+    with scenarios {
+  input = session(seed, lines) + "list"
+  accepted = model.run(input).accepted
+  scenarios.run(main, autostart: false, () => {
+    output = run_command("", input).stdout.lines()
+    expect output.count(line => line == "ok") == accepted.size
+    remaining = output[output.size - 1].words()
+      .list()[1..]
+      .map(
+        name => accepted.last_where(index => index.name == name)
+          else panic("{name} was never added")
+      )
+    for index in accepted {
+      expect remaining.any(other => model.serves(other, index) == "yes")
+      expect not index.is_unique or remaining.any(other => model.enforces(other, index) == "yes")
+    }
+  })
+}
+
+test "the random sessions reach every kind of answer" {
+  output = List.filled_by(40, seed => model.run(session(u64(seed), 80)).stdout).join("")
+  for answer in [
+    "error missing",
+    "error malformed",
+    "error limit",
+    "error duplicate",
+    "error contradiction",
+    "error unknown",
+    "path=yes",
+    "path=no:table",
+    "path=no:columns",
+    "path=no:direction",
+    "path=no:predicate",
+    "unique=yes",
+    "unique=no:table",
+    "unique=no:plain",
+    "unique=no:columns",
+    "unique=no:predicate",
+    "unique=i",
+    "\nsafe",
+    " pinned",
+    " path\n",
+    " unique\n",
+    "dropped 1",
+    "dropped 2",
+  ] {
+    expect output.contains(answer)
+  }
 }
 
 // The examples that came with the spec. The one with an argument is among the tests above.
