@@ -145,12 +145,29 @@ pub fn check(catalog: Catalog, names: [Text]) -> Verdict {
   members =
     catalog.slots_named(names) else return :failed(lookup_problem(names.map(name => name[..])))
   proof safe_by_slots(catalog.slots, members, names)
-  for slot in members.keys().sorted() {
-    member = catalog.index_at(slot)
-    if catalog.fault(member, members) is some(fault) { return :unsafe(member.name, fault) }
+  var earliest: (Size, Fault)? = none
+  order = catalog.grouped_by_table(members)
+  for at, slot in order {
+    invariant (earliest is none)
+      == every done in order[..at] { can_go(catalog.slots, catalog.index_at(done), members) }
+    invariant if earliest is some((faulty, _)) { members.has(faulty) }
+
+    if earliest is some((faulty, _)) and faulty < slot { continue }
+    if catalog.fault(catalog.index_at(slot), members) is some(fault) { earliest = (slot, fault) }
   }
 
-  :safe
+  if earliest is some((slot, fault)) { :unsafe(catalog.index_at(slot).name, fault) } else { :safe }
+}
+
+// Each search for a stand-in reads a whole table. Finishing one table before starting the next
+// keeps it in the processor's cache, which is several times as fast as catalog order when tables
+// interleave.
+fn Catalog.grouped_by_table(self, members: Set<Size>) -> List<Size> {
+  proved require every slot in members { slot < @slots.size and @slots[slot] is not none }
+  claim every slot in result { members.has(slot) }
+  claim every slot in members { result.has(slot) }
+
+  members.keys().sorted_by(slot => @index_at(slot).table[..])
 }
 
 // Returns none if any of the names is unknown.
@@ -299,12 +316,16 @@ pub fn plan(catalog: Catalog) -> Plan {
   }
 
   members = catalog.removable()
+  found = catalog.removals_by_slot(members)
   var removals = List<Removal>(), kept: Size = 0
   for at, slot in catalog.slots {
     invariant lists_members(catalog.slots, members, at, removals.map(removal => removal.name))
 
-    index = slot else continue
-    if members.has(at) { removals.push(catalog.removal(index, members)) } else { kept += 1 }
+    if found.get(at) is some(removal) {
+      removals.push(removal)
+    } else if slot is not none {
+      kept += 1
+    }
   }
 
   proof plan_by_slots(catalog.slots, members, removals.map(removal => removal.name))
@@ -319,31 +340,45 @@ fn Catalog.removable(self) -> Set<Size> {
   claim all_can_go(@slots, result)
   claim every at in 0..@slots.size { result.has(at) or must_stay(@slots, at, result) }
 
+  // Tables don't affect each other, so each is finished in turn, as in `grouped_by_table`.
+  order = @slots_by_table.values().flat_map(slots => slots.reversed())
   var members = Set<Size>()
-  for at, slot in reverse @slots {
-    invariant every member in members { at <= member < @slots.size and @slots[member] is not none }
+  for at, slot in order {
+    invariant every member in members { member < @slots.size and @slots[member] is not none }
     invariant all_can_go(@slots, members)
-    invariant every i in at..@slots.size { members.has(i) or must_stay(@slots, i, members) }
+    invariant every done in order[..at] { members.has(done) or must_stay(@slots, done, members) }
 
-    index = slot else continue
     spec before = members
-    members.add(at)
-    proof stand_ins_take_over(@slots, before, members, at)
-    if @fault(index, members) is not none { members.swap_remove(at) }
+    members.add(slot)
+    proof stand_ins_take_over(@slots, before, members, slot)
+    if @fault(@index_at(slot), members) is not none { members.swap_remove(slot) }
   }
 
   members
 }
 
-fn Catalog.removal(self, member: Index, members: Set<Size>) -> Removal {
-  proved require can_go(@slots, member, members)
-  claim result.name == member.name
+// Finds each member's stand-ins (R8).
+fn Catalog.removals_by_slot(self, members: Set<Size>) -> Map<Size, Removal> {
+  proved require every slot in members { slot < @slots.size and @slots[slot] is not none }
+  proved require all_can_go(@slots, members)
+  claim every slot in members { result.has(slot) }
+  claim names_members(@slots, members, result)
 
-  Removal {
-    name: member.name,
-    served_by: @stand_in_name(:serve, member, members),
-    enforced_by: if member.is_unique { @stand_in_name(:enforce, member, members) } else { none },
+  var found = Map<Size, Removal>()
+  order = @grouped_by_table(members)
+  for at, slot in order {
+    invariant every done in order[..at] { found.has(done) }
+    invariant names_members(@slots, members, found)
+
+    member = @index_at(slot)
+    found[slot] = Removal {
+      name: member.name,
+      served_by: @stand_in_name(:serve, member, members),
+      enforced_by: if member.is_unique { @stand_in_name(:enforce, member, members) } else { none },
+    }
   }
+
+  found
 }
 
 fn Catalog.stand_in_name(self, duty: Duty, member: Index, members: Set<Size>) -> Text {

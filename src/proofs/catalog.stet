@@ -129,6 +129,12 @@ proof fn stand_ins_take_over(slots: [Index?], before: Set<Size>, after: Set<Size
   claim if slots[at] is some(index) and can_go(slots, index, after) { all_can_go(slots, after) }
 }
 
+spec fn names_members(slots: [Index?], members: Set<Size>, removals: Map<Size, Removal>) -> Bool {
+  every at, removal in removals {
+    members.has(at) and at < slots.size and slots[at] is some(index) and index.name == removal.name
+  }
+}
+
 // The names are those of the members that come before slot `end`.
 spec fn lists_members(slots: [Index?], members: Set<Size>, end: Int, names: [Text]) -> Bool {
   (every name in names {
