@@ -1,0 +1,83 @@
+#!/usr/bin/env python3
+"""Runs the built driver on input at the spec's limits, and on much of what has no limit."""
+
+import os
+import subprocess
+
+
+def expect(title, lines, answers, exit_code=0):
+    run = subprocess.run(
+        [os.environ["PROGRAM"]], input="\n".join(lines), capture_output=True, text=True, timeout=120
+    )
+    assert run.returncode == exit_code, f"{title}: exit code {run.returncode}: {run.stderr[:500]}"
+    assert run.stdout == "".join(f"{answer}\n" for answer in answers), f"{title}: wrong output"
+
+
+def full_table():
+    # Every name, key list, predicate and number is as large as it may be. Only the last index
+    # serves the others, and only their last conditions show that.
+    columns = [f"c{i:0127}" for i in range(32)]
+    names = [f"i{i:0127}" for i in range(1000)]
+    start = f"{'t' * 128} {','.join(columns)} unique where "
+    start += "".join(f"{column} > -{'9' * 18} and " for column in columns[:31]) + columns[31]
+    *narrow, wide = names
+    expect(
+        "a full table",
+        [f"index {name} {start} = {i:018}" for i, name in enumerate(narrow)]
+        + [f"index {wide} {start} >= 0", f"index extra {start} >= 0", "plan"]
+        + [f"check {' '.join(names)}", f"drop {' '.join(narrow)}", "list"],
+        ["ok"] * 1000
+        + ["error limit"]
+        + [f"remove {name} path={wide} unique={wide}" for name in narrow]
+        + ["kept 1 removed 999", f"unsafe {names[0]} path", "dropped 999", f"indexes {wide}"],
+        exit_code=1,
+    )
+
+
+def many_tables():
+    tables = range(100_000)
+    expect(
+        "many tables",
+        [f"index a{t} t{t} x" for t in tables]
+        + [f"index b{t} t{t} x,y" for t in tables]
+        + ["plan"]
+        + [f"drop a{t}" for t in tables]
+        + ["list"],
+        ["ok"] * (2 * len(tables))
+        + [f"remove a{t} path=b{t}" for t in tables]
+        + [f"kept {len(tables)} removed {len(tables)}"]
+        + ["dropped 1"] * len(tables)
+        + ["indexes " + " ".join(f"b{t}" for t in tables)],
+    )
+
+
+def long_session():
+    rounds = 100_000
+    expect(
+        "a long session",
+        ["index k t x"] + ["index a t x", "drop a", "list"] * rounds,
+        ["ok"] + ["ok", "dropped 1", "indexes k"] * rounds,
+    )
+
+
+def long_lines():
+    columns = [f"c{i}" for i in range(200_000)]
+    expect(
+        "long lines",
+        [
+            "index a t x",
+            "check" + " a" * 1_000_000,
+            f"index b t {','.join(columns)}",
+            f"index b t {','.join(columns)},c0",
+            "index b t x where " + " and ".join(f"{column} = 1" for column in columns),
+            " " * 10_000_000 + "list",
+        ],
+        ["ok", "unsafe a path", "error limit", "error malformed", "error limit", "indexes a"],
+        exit_code=1,
+    )
+
+
+full_table()
+many_tables()
+long_session()
+long_lines()
