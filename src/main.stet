@@ -9,7 +9,7 @@ import ./catalog as library { Answer, Catalog, Fault, Plan }
 import ./operations { Operation }
 import ./problems { Problem }
 
-fn main() -> u8 {
+fn main() -> u8 uses Env.args, Stdin, Console, Stderr, Log {
   if not Env.args().is_empty() {
     io.print_error("usage")
     return 2
