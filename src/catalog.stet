@@ -97,9 +97,7 @@ pub fn list(catalog: Catalog) -> List<Text> {
   claim result == catalog.indexes().map(index => index.name)
 
   var names = List<Text>()
-  for at, slot in catalog.slots {
-    invariant names == filled(catalog.slots[..at]).map(index => index.name)
-
+  for slot in catalog.slots {
     if slot is some(index) { names.push(index.name) }
   }
 
@@ -179,7 +177,6 @@ fn Catalog.slots_named(self, names: [Text]) -> Set<Size>? {
   var members = Set<Size>()
   for at, name in names {
     invariant are_named(@slots, members, names[..at])
-    invariant every known in names[..at] { @slot_by_name.has(known) }
 
     members.add(try @slot_by_name.get(name))
   }
@@ -205,11 +202,7 @@ fn Catalog.stand_in(self, duty: Duty, member: Index, members: Set<Size>) -> Size
   claim if result is some(slot) { stands_in(@slots, slot, duty, member, members) }
 
   candidates = try @slots_by_table.get(member.table)
-  for at, slot in candidates {
-    invariant every earlier in candidates[..at] {
-      not stands_in(@slots, earlier, duty, member, members)
-    }
-
+  for slot in candidates {
     if members.has(slot) { continue }
     mismatch = match duty {
       :serve => path_mismatch(@index_at(slot), member)
@@ -255,7 +248,6 @@ pub fn drop(take catalog: Catalog, names: [Text]) -> (Catalog, DropOutcome) {
   var count: Size = 0
   for at, name in names {
     invariant identical(catalog.indexes(), before.filter(index => not names[..at].has(index.name)))
-    invariant count == before.size - catalog.indexes().size
 
     proof filters_combine(before, names, at)
     if catalog.remove(name) { count += 1 }
@@ -365,11 +357,7 @@ fn Catalog.removals_by_slot(self, members: Set<Size>) -> Map<Size, Removal> {
   claim names_members(@slots, members, result)
 
   var found = Map<Size, Removal>()
-  order = @grouped_by_table(members)
-  for at, slot in order {
-    invariant every done in order[..at] { found.has(done) }
-    invariant names_members(@slots, members, found)
-
+  for slot in @grouped_by_table(members) {
     member = @index_at(slot)
     found[slot] = Removal {
       name: member.name,

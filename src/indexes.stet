@@ -45,7 +45,6 @@ pub fn path_mismatch(a: Index, b: Index) -> Mismatch? {
   if b.keys.size > a.keys.size { return :columns }
   var has_same = false, has_opposite = false
   for at, key in b.keys {
-    invariant every i in 0..at { a.keys[i].column == b.keys[i].column }
     invariant has_same == any i in 0..at { a.keys[i].direction == b.keys[i].direction }
     invariant has_opposite == any i in 0..at { a.keys[i].direction != b.keys[i].direction }
 

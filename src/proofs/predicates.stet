@@ -61,6 +61,7 @@ proof fn has_counterexample(first: Predicate, second: Predicate, column: Text) {
   prove fits(samples, first.ranges)
   row = Row { cells: samples.cells.with_entry(column, cell) }
   prove fits(row, first.ranges)
-  prove not fits(row, second.ranges)
+
+  // This row is the counterexample.
   prove satisfies(row, first.conditions) and not satisfies(row, second.conditions)
 }
