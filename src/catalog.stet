@@ -2,7 +2,10 @@
 // changes a catalog takes it and returns the next, which copies nothing unless the caller keeps the
 // old one too.
 
-import ./indexes { Index, Mismatch, enforces, path_mismatch, serves, unique_mismatch }
+import ./indexes {
+  Index, Mismatch, enforces, path_mismatch, serves, unique_mismatch, why_not_enforces,
+  why_not_serves,
+}
 import ./problems { Problem }
 
 part proofs/catalog
@@ -26,10 +29,12 @@ pub fn Catalog.new() -> Catalog {
 // The catalog as the spec sees it. The claims of the operations are all stated in these terms.
 pub spec fn Catalog.indexes(self) -> [Index] { filled(@slots) }
 
+pub spec fn Catalog.has(self, name: Str) -> Bool {
+  any index in @indexes() { index.name == name }
+}
+
 pub spec fn Catalog.knows(self, names: [Text]) -> Bool {
-  every name in names {
-    any index in @indexes() { index.name == name }
-  }
+  every name in names { @has(name) }
 }
 
 // R5 and R6
@@ -109,8 +114,27 @@ pub type Answer = yes | no(Mismatch)
 // There's no answer about uniqueness if the covered index isn't unique.
 pub type Coverage = compared(path: Answer, uniqueness: Answer?) | failed(Problem)
 
+// Each answer is yes exactly when a serves or enforces b, and otherwise names the first failed
+// test.
+pub spec fn compares(coverage: Coverage, a: Index, b: Index) -> Bool {
+  coverage is :compared(path, uniqueness)
+    and (path is :yes) == serves(a, b)
+    and (if path is :no(test) { why_not_serves(a, b) == test })
+    and (uniqueness is not none) == b.is_unique
+    and (uniqueness is some(:yes)) == (b.is_unique and enforces(a, b))
+    and (if uniqueness is some(:no(failed)) { why_not_enforces(a, b) == failed })
+}
+
 // Says whether the index named a serves and enforces the one named b.
 pub fn covers(catalog: Catalog, a: Str, b: Str) -> Coverage {
+  claim (result is :failed(_)) == not (catalog.has(a) and catalog.has(b))
+  claim every cover in catalog.indexes() {
+    every covered in catalog.indexes() {
+      if cover.name == a and covered.name == b { compares(result, cover, covered) }
+    }
+  }
+
+  proof filled_has_just_the_slots(catalog.slots)
   (some(a_slot), some(b_slot)) = (catalog.slot_by_name.get(a), catalog.slot_by_name.get(b))
     else return :failed(lookup_problem([a, b]))
 

@@ -20,26 +20,55 @@ pub type Mismatch = table | plain | columns | direction | predicate
 // R3
 pub spec fn serves(a: Index, b: Index) -> Bool {
   a.table == b.table
-    and b.keys.size <= a.keys.size
-    and (every i in 0..b.keys.size { a.keys[i].column == b.keys[i].column })
+    and starts_with_columns_of(a, b)
+    and scans_in_order_of(a, b)
+    and entails(b.predicate, a.predicate)
+}
+
+spec fn starts_with_columns_of(a: Index, b: Index) -> Bool {
+  b.keys.size <= a.keys.size and every i in 0..b.keys.size { a.keys[i].column == b.keys[i].column }
+}
+
+spec fn scans_in_order_of(a: Index, b: Index) -> Bool {
+  b.keys.size <= a.keys.size
     and ((every i in 0..b.keys.size { a.keys[i].direction == b.keys[i].direction })
       or (every i in 0..b.keys.size { a.keys[i].direction != b.keys[i].direction }))
-    and entails(b.predicate, a.predicate)
+}
+
+pub spec fn why_not_serves(a: Index, b: Index) -> Mismatch? {
+  if a.table != b.table { return :table }
+  if not starts_with_columns_of(a, b) { return :columns }
+  if not scans_in_order_of(a, b) { return :direction }
+  if not entails(b.predicate, a.predicate) { return :predicate }
+  none
 }
 
 // R4, which only has a meaning if b is unique.
 pub spec fn enforces(a: Index, b: Index) -> Bool {
   a.table == b.table
     and a.is_unique
-    and (every key in a.keys {
-      any other in b.keys { other.column == key.column }
-    })
+    and has_only_columns_of(a, b)
     and entails(b.predicate, a.predicate)
+}
+
+spec fn has_only_columns_of(a: Index, b: Index) -> Bool {
+  every key in a.keys {
+    any other in b.keys { other.column == key.column }
+  }
+}
+
+pub spec fn why_not_enforces(a: Index, b: Index) -> Mismatch? {
+  if a.table != b.table { return :table }
+  if not a.is_unique { return :plain }
+  if not has_only_columns_of(a, b) { return :columns }
+  if not entails(b.predicate, a.predicate) { return :predicate }
+  none
 }
 
 // Returns the first test of R3 that fails, or none if a serves b.
 pub fn path_mismatch(a: Index, b: Index) -> Mismatch? {
   claim (result is none) == serves(a, b)
+  claim result == why_not_serves(a, b)
 
   if a.table != b.table { return :table }
   if b.keys.size > a.keys.size { return :columns }
@@ -60,6 +89,7 @@ pub fn path_mismatch(a: Index, b: Index) -> Mismatch? {
 // Returns the first test of R4 that fails, or none if a enforces b.
 pub fn unique_mismatch(a: Index, b: Index) -> Mismatch? {
   claim (result is none) == enforces(a, b)
+  claim result == why_not_enforces(a, b)
 
   if a.table != b.table { return :table }
   if not a.is_unique { return :plain }
