@@ -15,10 +15,11 @@ part proofs/catalog
 pub type Catalog {
   slots: List<Index?> = [],  // A drop leaves an empty slot, so that the others needn't move.
   slot_by_name: Map<Text, Size> = Map(),
-  slots_by_table: Map<Text, List<Size>> = Map(),  // Each list is in catalog order.
+  slots_by_table: Map<Text, List<Size>> = Map(),
 }
   claim has_true_names(@slots, @slot_by_name)
   claim has_true_tables(@slots, @slots_by_table)
+  claim every _, listed in @slots_by_table { is_in_catalog_order(listed) }
 
 pub fn Catalog.new() -> Catalog {
   claim result.indexes() == []
@@ -223,10 +224,12 @@ type Duty = serve | enforce
 // Returns the slot of the first index outside the set that can take over this duty from a member.
 fn Catalog.stand_in(self, duty: Duty, member: Index, members: Set<Size>) -> Size? {
   claim (result is not none) == has_stand_in(@slots, duty, member, members)
-  claim if result is some(slot) { stands_in(@slots, slot, duty, member, members) }
+  claim if result is some(slot) { is_first_stand_in(@slots, slot, duty, member, members) }
 
   candidates = try @slots_by_table.get(member.table)
-  for slot in candidates {
+  for at, slot in candidates {
+    invariant every done in candidates[..at] { not stands_in(@slots, done, duty, member, members) }
+
     if members.has(slot) { continue }
     mismatch = match duty {
       :serve => path_mismatch(@index_at(slot), member)

@@ -30,6 +30,12 @@ spec fn has_true_tables(slots: [Index?], slots_by_table: Map<Text, List<Size>>) 
     }
 }
 
+spec fn is_in_catalog_order(listed: [Size]) -> Bool {
+  every later in 0..listed.size {
+    every earlier in 0..later { listed[earlier] < listed[later] }
+  }
+}
+
 proof fn filled_has_just_the_slots(slots: [Index?]) {
   claim every slot in slots {
     if slot is some(index) {
@@ -56,6 +62,17 @@ spec fn stands_in(slots: [Index?], at: Int, duty: Duty, member: Index, members: 
     and not members.has(at)
     and slots[at] is some(other)
     and if duty is :serve { serves(other, member) } else { enforces(other, member) }
+}
+
+spec fn is_first_stand_in(
+  slots: [Index?],
+  at: Int,
+  duty: Duty,
+  member: Index,
+  members: Set<Size>,
+) -> Bool {
+  stands_in(slots, at, duty, member, members)
+    and every earlier in 0..at { not stands_in(slots, earlier, duty, member, members) }
 }
 
 spec fn has_stand_in(slots: [Index?], duty: Duty, member: Index, members: Set<Size>) -> Bool {
