@@ -158,12 +158,37 @@ fn lookup_problem(names: [Str]) -> Problem { problems.in_names(names) else :unkn
 pub type Fault = pinned | path | unique
 pub type Verdict = safe | unsafe(name: Text, fault: Fault) | failed(Problem)
 
+// R6: the first reason, if any, that keeps a member of this set from going.
+pub spec fn fault_of(member: Index, indexes: [Index], names: [Text]) -> Fault? {
+  if member.is_pinned { return :pinned }
+  if not any other in indexes { not names.has(other.name) and serves(other, member) } {
+    return :path
+  }
+
+  if member.is_unique
+      and not any other in indexes { not names.has(other.name) and enforces(other, member) } {
+    return :unique
+  }
+
+  none
+}
+
+// R6: this is the first member in catalog order that has a fault, and this is its fault.
+pub spec fn is_first_fault(name: Text, fault: Fault, indexes: [Index], names: [Text]) -> Bool {
+  indexes.first_where(
+    index => names.has(index.name) and fault_of(index, indexes, names) is not none
+  ) is some(member)
+    and member.name == name
+    and fault_of(member, indexes, names) == fault
+}
+
 // Says whether the named indexes can all be removed together. Repeated names count once.
 pub fn check(catalog: Catalog, names: [Text]) -> Verdict {
   claim (result is :failed(_)) == not catalog.knows(names)
 
   // P2
   claim (result is :safe) == (catalog.knows(names) and is_safe(catalog.indexes(), names))
+  claim if result is :unsafe(name, fault) { is_first_fault(name, fault, catalog.indexes(), names) }
 
   members =
     catalog.slots_named(names) else return :failed(lookup_problem(names.map(name => name[..])))
@@ -173,13 +198,21 @@ pub fn check(catalog: Catalog, names: [Text]) -> Verdict {
   for at, slot in order {
     invariant (earliest is none)
       == every done in order[..at] { can_go(catalog.slots, catalog.index_at(done), members) }
-    invariant if earliest is some((faulty, _)) { members.has(faulty) }
+    invariant if earliest is some((faulty, fault)) {
+      members.has(faulty)
+        and fault_by_slots(catalog.slots, catalog.index_at(faulty), members) == fault
+        and every done in order[..at] {
+          done >= faulty or can_go(catalog.slots, catalog.index_at(done), members)
+        }
+    }
 
     if earliest is some((faulty, _)) and faulty < slot { continue }
     if catalog.fault(catalog.index_at(slot), members) is some(fault) { earliest = (slot, fault) }
   }
 
-  if earliest is some((slot, fault)) { :unsafe(catalog.index_at(slot).name, fault) } else { :safe }
+  (slot, fault) = earliest else return :safe
+  proof first_fault_by_slots(catalog.slots, members, names, slot, fault)
+  :unsafe(catalog.index_at(slot).name, fault)
 }
 
 // Each search for a stand-in reads a whole table. Finishing one table before starting the next
@@ -212,6 +245,7 @@ fn Catalog.slots_named(self, names: [Text]) -> Set<Size>? {
 // Returns the first reason of R6 that keeps this member from going with the others.
 fn Catalog.fault(self, member: Index, members: Set<Size>) -> Fault? {
   claim (result is none) == can_go(@slots, member, members)
+  claim result == fault_by_slots(@slots, member, members)
 
   if member.is_pinned { return :pinned }
   if @stand_in(:serve, member, members) is none { return :path }
@@ -257,6 +291,10 @@ pub fn drop(take catalog: Catalog, names: [Text]) -> (Catalog, DropOutcome) {
   } else {
     identical(result.0, old catalog) and result.1 is not :dropped(_)
   }
+
+  // A refusal is the one that check gives.
+  claim (result.1 is :failed(_)) == not (old catalog).knows(names)
+  claim if result.1 is :unsafe(name, fault) { is_first_fault(name, fault, before, names) }
 
   // Whatever is asked for, no access path, uniqueness constraint or pinned index is lost.
   claim every index in before { is_covered(index, after) }

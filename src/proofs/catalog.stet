@@ -48,6 +48,19 @@ proof fn filled_has_just_the_slots(slots: [Index?]) {
   }
 }
 
+// What comes first among the slots comes first in the catalog.
+proof fn first_by_slots(slots: [Index?], at: Int, is_wanted: fn(Index) -> Bool) {
+  require 0 <= at < slots.size, slots[at] is some(index) and is_wanted(index)
+  require every earlier in 0..at {
+    if slots[earlier] is some(index) { not is_wanted(index) }
+  }
+
+  claim identical(filled(slots).first_where(is_wanted), slots[at])
+
+  rest = slots[..slots.size - 1]
+  if at < rest.size { first_by_slots(rest, at, is_wanted) } else { filled_has_just_the_slots(rest) }
+}
+
 // The code works on sets of slots, and the promises speak of names. What follows says R6 for slots,
 // and shows that the two agree.
 
@@ -96,6 +109,51 @@ proof fn safe_by_slots(slots: [Index?], members: Set<Size>, names: [Text]) {
   claim is_safe(filled(slots), names) == all_can_go(slots, members)
 
   filled_has_just_the_slots(slots)
+}
+
+spec fn fault_by_slots(slots: [Index?], member: Index, members: Set<Size>) -> Fault? {
+  if member.is_pinned { return :pinned }
+  if not has_stand_in(slots, :serve, member, members) { return :path }
+  if member.is_unique and not has_stand_in(slots, :enforce, member, members) { return :unique }
+  none
+}
+
+proof fn faults_agree(slots: [Index?], members: Set<Size>, names: [Text], member: Index) {
+  require are_named(slots, members, names)
+  claim fault_of(member, filled(slots), names) == fault_by_slots(slots, member, members)
+
+  filled_has_just_the_slots(slots)
+}
+
+proof fn first_fault_by_slots(
+  slots: [Index?],
+  members: Set<Size>,
+  names: [Text],
+  at: Size,
+  fault: Fault,
+) {
+  require are_named(slots, members, names), members.has(at)
+  require slots[at] is some(member) and fault_by_slots(slots, member, members) == fault
+  require every earlier in 0..at {
+    if members.has(earlier) and slots[earlier] is some(member) { can_go(slots, member, members) }
+  }
+
+  claim slots[at] is some(member) and is_first_fault(member.name, fault, filled(slots), names)
+
+  indexes = filled(slots)
+  prove every slot in slots {
+    if slot is some(member) {
+      fault_of(member, indexes, names) == fault_by_slots(slots, member, members)
+    }
+  } by {
+    if slot is some(member) { faults_agree(slots, members, names, member) }
+  }
+
+  first_by_slots(
+    slots,
+    at,
+    index => names.has(index.name) and fault_of(index, indexes, names) is not none,
+  )
 }
 
 // Emptying the only slot that has a name takes just that index out of the list.
