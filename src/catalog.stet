@@ -255,6 +255,10 @@ fn Catalog.fault(self, member: Index, members: Set<Size>) -> Fault? {
 
 type Duty = serve | enforce
 
+spec fn takes_over(other: Index, duty: Duty, member: Index) -> Bool {
+  if duty is :serve { serves(other, member) } else { enforces(other, member) }
+}
+
 // Returns the slot of the first index outside the set that can take over this duty from a member.
 fn Catalog.stand_in(self, duty: Duty, member: Index, members: Set<Size>) -> Size? {
   claim (result is not none) == has_stand_in(@slots, duty, member, members)
@@ -362,6 +366,44 @@ pub data Plan { removals: List<Removal>, kept: Size }
 // The set that's proposed, ready for check or drop.
 pub fn Plan.names(self) -> List<Text> { @removals.map(removal => removal.name) }
 
+// R8: the removal names the first kept index that serves the member and, just if that's unique, the
+// first that enforces it.
+pub spec fn names_first_stand_ins(
+  removal: Removal,
+  member: Index,
+  indexes: [Index],
+  names: [Text],
+) -> Bool {
+  first_stand_in(:serve, member, indexes, names)?.name == removal.served_by
+    and removal.enforced_by
+      == if member.is_unique {
+        first_stand_in(:enforce, member, indexes, names)?.name
+      } else {
+        none
+      }
+}
+
+spec fn first_stand_in(duty: Duty, member: Index, indexes: [Index], names: [Text]) -> Index? {
+  indexes.first_where(other => not names.has(other.name) and takes_over(other, duty, member))
+}
+
+// Someone who drops the member on the strength of these names still has its path and its
+// constraint.
+pub spec fn can_be_trusted(
+  removal: Removal,
+  member: Index,
+  indexes: [Index],
+  names: [Text],
+) -> Bool {
+  not names.has(removal.served_by)
+    and (any other in indexes { other.name == removal.served_by and serves(other, member) })
+    and if member.is_unique {
+      removal.enforced_by is some(name)
+        and not names.has(name)
+        and any other in indexes { other.name == name and enforces(other, member) }
+    }
+}
+
 // Proposes as many removals as are safe together, and prefers to keep earlier indexes (R7 and R8).
 pub fn plan(catalog: Catalog) -> Plan {
   spec names = result.removals.map(removal => removal.name)
@@ -372,11 +414,28 @@ pub fn plan(catalog: Catalog) -> Plan {
     if not names.has(index.name) { not is_safe(catalog.indexes(), names + [index.name]) }
   }
 
+  // R8
+  claim every removal in result.removals {
+    every member in catalog.indexes() {
+      if member.name == removal.name {
+        names_first_stand_ins(removal, member, catalog.indexes(), names)
+          and can_be_trusted(removal, member, catalog.indexes(), names)
+      }
+    }
+  }
+
+  claim result.kept + result.removals.size == catalog.indexes().size
+
   members = catalog.removable()
   found = catalog.removals_by_slot(members)
   var removals = List<Removal>(), kept: Size = 0
   for at, slot in catalog.slots {
     invariant lists_members(catalog.slots, members, at, removals.map(removal => removal.name))
+    invariant every removal in removals {
+      any i in 0..at { describes(catalog.slots, members, i, removal) }
+    }
+
+    invariant kept + removals.size == filled(catalog.slots[..at]).size
 
     if found.get(at) is some(removal) {
       removals.push(removal)
@@ -386,6 +445,13 @@ pub fn plan(catalog: Catalog) -> Plan {
   }
 
   proof plan_by_slots(catalog.slots, members, removals.map(removal => removal.name))
+  proof stand_ins_by_slots(
+    catalog.slots,
+    catalog.slot_by_name,
+    members,
+    removals,
+    removals.map(removal => removal.name),
+  )
   Plan { removals, kept }
 }
 
@@ -419,10 +485,12 @@ fn Catalog.removals_by_slot(self, members: Set<Size>) -> Map<Size, Removal> {
   proved require every slot in members { slot < @slots.size and @slots[slot] is not none }
   proved require all_can_go(@slots, members)
   claim every slot in members { result.has(slot) }
-  claim names_members(@slots, members, result)
+  claim every slot, removal in result { describes(@slots, members, slot, removal) }
 
   var found = Map<Size, Removal>()
   for slot in @grouped_by_table(members) {
+    invariant every done, removal in found { describes(@slots, members, done, removal) }
+
     member = @index_at(slot)
     found[slot] = Removal {
       name: member.name,
@@ -436,6 +504,7 @@ fn Catalog.removals_by_slot(self, members: Set<Size>) -> Map<Size, Removal> {
 
 fn Catalog.stand_in_name(self, duty: Duty, member: Index, members: Set<Size>) -> Text {
   proved require has_stand_in(@slots, duty, member, members)
+  claim names_first_stand_in(@slots, result, duty, member, members)
 
   @index_at(@stand_in(duty, member, members) else panic("a safe set's members have stand-ins")).name
 }

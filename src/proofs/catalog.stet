@@ -74,7 +74,7 @@ spec fn stands_in(slots: [Index?], at: Int, duty: Duty, member: Index, members: 
   0 <= at < slots.size
     and not members.has(at)
     and slots[at] is some(other)
-    and if duty is :serve { serves(other, member) } else { enforces(other, member) }
+    and takes_over(other, duty, member)
 }
 
 spec fn is_first_stand_in(
@@ -204,9 +204,102 @@ proof fn stand_ins_take_over(slots: [Index?], before: Set<Size>, after: Set<Size
   claim if slots[at] is some(index) and can_go(slots, index, after) { all_can_go(slots, after) }
 }
 
-spec fn names_members(slots: [Index?], members: Set<Size>, removals: Map<Size, Removal>) -> Bool {
-  every at, removal in removals {
-    members.has(at) and at < slots.size and slots[at] is some(index) and index.name == removal.name
+spec fn names_first_stand_in(
+  slots: [Index?],
+  name: Text,
+  duty: Duty,
+  member: Index,
+  members: Set<Size>,
+) -> Bool {
+  any at, slot in slots {
+    is_first_stand_in(slots, at, duty, member, members)
+      and slot is some(other)
+      and other.name == name
+  }
+}
+
+// The removal is the one that R8 gives for the member in this slot.
+spec fn describes(slots: [Index?], members: Set<Size>, at: Int, removal: Removal) -> Bool {
+  0 <= at < slots.size
+    and members.has(at)
+    and slots[at] is some(member)
+    and member.name == removal.name
+    and names_first_stand_in(slots, removal.served_by, :serve, member, members)
+    and (removal.enforced_by is not none) == member.is_unique
+    and if removal.enforced_by is some(name) {
+      names_first_stand_in(slots, name, :enforce, member, members)
+    }
+}
+
+proof fn first_stand_ins_agree(
+  slots: [Index?],
+  members: Set<Size>,
+  names: [Text],
+  duty: Duty,
+  member: Index,
+  name: Text,
+) {
+  require are_named(slots, members, names), names_first_stand_in(slots, name, duty, member, members)
+  claim first_stand_in(duty, member, filled(slots), names)?.name == name
+
+  prove every at in 0..slots.size {
+    if is_first_stand_in(slots, at, duty, member, members) {
+      identical(first_stand_in(duty, member, filled(slots), names), slots[at])
+    }
+  } by {
+    first_by_slots(
+      slots,
+      at,
+      other => not names.has(other.name) and takes_over(other, duty, member),
+    )
+  }
+}
+
+proof fn removal_by_slots(
+  slots: [Index?],
+  members: Set<Size>,
+  names: [Text],
+  at: Int,
+  removal: Removal,
+) {
+  require are_named(slots, members, names), describes(slots, members, at, removal)
+  claim slots[at] is some(member)
+    and names_first_stand_ins(removal, member, filled(slots), names)
+    and can_be_trusted(removal, member, filled(slots), names)
+
+  filled_has_just_the_slots(slots)
+  if slots[at] is some(member) {
+    first_stand_ins_agree(slots, members, names, :serve, member, removal.served_by)
+    if removal.enforced_by is some(name) {
+      first_stand_ins_agree(slots, members, names, :enforce, member, name)
+    }
+  }
+}
+
+proof fn stand_ins_by_slots(
+  slots: [Index?],
+  slot_by_name: Map<Text, Size>,
+  members: Set<Size>,
+  removals: [Removal],
+  names: [Text],
+) {
+  require has_true_names(slots, slot_by_name), are_named(slots, members, names)
+  require every removal in removals {
+    any at in 0..slots.size { describes(slots, members, at, removal) }
+  }
+
+  claim every removal in removals {
+    every member in filled(slots) {
+      if member.name == removal.name {
+        names_first_stand_ins(removal, member, filled(slots), names)
+          and can_be_trusted(removal, member, filled(slots), names)
+      }
+    }
+  } by {
+    filled_has_just_the_slots(slots)
+    if slot_by_name.get(removal.name) is some(at) {
+      removal_by_slots(slots, members, names, at, removal)
+    }
   }
 }
 
