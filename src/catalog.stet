@@ -366,6 +366,16 @@ pub data Plan { removals: List<Removal>, kept: Size }
 // The set that's proposed, ready for check or drop.
 pub fn Plan.names(self) -> List<Text> { @removals.map(removal => removal.name) }
 
+// R7: the set once the indexes from the last back to `at` have been visited, in catalog order.
+pub spec fn chosen(indexes: [Index], at: Int) -> [Text] {
+  decreases indexes.size - at
+
+  if not (0 <= at < indexes.size) { return [] }
+  later = chosen(indexes, at + 1)
+  enlarged = [indexes[at].name] + later
+  if is_safe(indexes, enlarged) { enlarged } else { later }
+}
+
 // R8: the removal names the first kept index that serves the member and, just if that's unique, the
 // first that enforces it.
 pub spec fn names_first_stand_ins(
@@ -414,6 +424,9 @@ pub fn plan(catalog: Catalog) -> Plan {
     if not names.has(index.name) { not is_safe(catalog.indexes(), names + [index.name]) }
   }
 
+  // R7
+  claim names == chosen(catalog.indexes(), 0)
+
   // R8
   claim every removal in result.removals {
     every member in catalog.indexes() {
@@ -435,6 +448,7 @@ pub fn plan(catalog: Catalog) -> Plan {
       any i in 0..at { describes(catalog.slots, members, i, removal) }
     }
 
+    invariant removals.map(removal => removal.name) == member_names(catalog.slots, members, 0, at)
     invariant kept + removals.size == filled(catalog.slots[..at]).size
 
     if found.get(at) is some(removal) {
@@ -452,32 +466,68 @@ pub fn plan(catalog: Catalog) -> Plan {
     removals,
     removals.map(removal => removal.name),
   )
+  proof chosen_by_slots(catalog.slots, catalog.slot_by_name, members, 0)
   Plan { removals, kept }
 }
 
-// Returns the slots that R7 puts in the set. It only has to ask whether the newcomer can go:
-// serving and enforcing are transitive, so its stand-ins can take over any member that relied on
-// it.
+// Returns the slots that R7 puts in the set.
 fn Catalog.removable(self) -> Set<Size> {
   claim every at in result { at < @slots.size and @slots[at] is not none }
   claim all_can_go(@slots, result)
   claim every at in 0..@slots.size { result.has(at) or must_stay(@slots, at, result) }
 
   // Tables don't affect each other, so each is finished in turn, as in `grouped_by_table`.
-  order = @slots_by_table.values().flat_map(slots => slots.reversed())
   var members = Set<Size>()
-  for at, slot in order {
-    invariant every member in members { member < @slots.size and @slots[member] is not none }
-    invariant all_can_go(@slots, members)
-    invariant every done in order[..at] { members.has(done) or must_stay(@slots, done, members) }
+  for table, _ in @slots_by_table {
+    invariant every at in members {
+      at < @slots.size and @slots[at] is some(index) and not _rest.has(index.table)
+    }
 
-    spec before = members
-    members.add(slot)
-    proof stand_ins_take_over(@slots, before, members, slot)
-    if @fault(@index_at(slot), members) is not none { members.swap_remove(slot) }
+    invariant all_can_go(@slots, members)
+    invariant every at, slot in @slots {
+      if slot is some(index) and not _rest.has(index.table) {
+        members.has(at) or must_stay(@slots, at, members)
+      }
+    }
+
+    @add_removable(table, edit members)
   }
 
   members
+}
+
+// Visits one table's indexes, from last to first. It only has to ask whether the newcomer can go:
+// serving and enforcing are transitive, so its stand-ins can take over any member that relied on
+// it.
+fn Catalog.add_removable(self, table: Text, edit members: Set<Size>) {
+  proved require @slots_by_table.has(table), all_can_go(@slots, members)
+  proved require every at in members {
+    at < @slots.size and @slots[at] is some(index) and index.table != table
+  }
+
+  claim all_can_go(@slots, members)
+  claim every at in old members { members.has(at) }
+  claim every at in members { (old members).has(at) or @slots_by_table[table].has(at) }
+  claim every at in @slots_by_table[table] { members.has(at) or must_stay(@slots, at, members) }
+
+  listed = @slots_by_table[table]
+  for at, slot in reverse listed {
+    invariant all_can_go(@slots, members)
+    invariant every member in old members { members.has(member) }
+    invariant every member in members { (old members).has(member) or listed[at..].has(member) }
+    invariant every done in listed[at..] { members.has(done) or must_stay(@slots, done, members) }
+
+    spec before = members
+    prove every member in members {
+      member > slot or (@slots[member] is some(index) and index.table != table)
+    }
+
+    members.add(slot)
+    proof stand_ins_take_over(@slots, before, members, slot)
+    proof faulty_must_stay(@slots, before, members, slot)
+    if @fault(@index_at(slot), members) is not none { members.swap_remove(slot) }
+    proof staying_lasts(@slots, before, members)
+  }
 }
 
 // Finds each member's stand-ins (R8).

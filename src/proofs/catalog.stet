@@ -186,15 +186,156 @@ proof fn filters_combine(indexes: [Index], names: [Text], at: Int) {
   if indexes.size > 0 { filters_combine(indexes[..indexes.size - 1], names, at) }
 }
 
-// The index in this slot, if any, would have a fault of its own if it joined the set.
+// When R7 visits slot `at`, the set has only that slot and the members after it.
+spec fn has_stand_in_at_visit(
+  slots: [Index?],
+  duty: Duty,
+  at: Int,
+  member: Index,
+  members: Set<Size>,
+) -> Bool {
+  any i, slot in slots {
+    (i < at or (i > at and not members.has(i)))
+      and slot is some(other)
+      and takes_over(other, duty, member)
+  }
+}
+
+// The index in this slot, if any, has a fault of its own when R7 visits it.
 spec fn must_stay(slots: [Index?], at: Int, members: Set<Size>) -> Bool {
   if 0 <= at < slots.size and slots[at] is some(index) {
     index.is_pinned
-      or (every i in 0..slots.size { i == at or not stands_in(slots, i, :serve, index, members) })
-      or (index.is_unique and every i in 0..slots.size {
-        i == at or not stands_in(slots, i, :enforce, index, members)
-      })
+      or not has_stand_in_at_visit(slots, :serve, at, index, members)
+      or (index.is_unique and not has_stand_in_at_visit(slots, :enforce, at, index, members))
   }
+}
+
+// Earlier members that are on other tables make no difference to a visit.
+proof fn faulty_must_stay(slots: [Index?], before: Set<Size>, after: Set<Size>, at: Size) {
+  require at < slots.size
+  require every i in 0..slots.size { after.has(i) == (before.has(i) or i == at) }
+  require every i in 0..at {
+    if before.has(i) and slots[i] is some(other) and slots[at] is some(index) {
+      other.table != index.table
+    }
+  }
+
+  claim if slots[at] is some(index) and not can_go(slots, index, after) {
+    must_stay(slots, at, before)
+  }
+}
+
+// An index that has to stay still does once the set has grown.
+proof fn staying_lasts(slots: [Index?], before: Set<Size>, after: Set<Size>) {
+  require every at in before { after.has(at) }
+  claim every at in 0..slots.size {
+    if must_stay(slots, at, before) { must_stay(slots, at, after) }
+  }
+}
+
+// The names of the members in these slots, in order.
+spec fn member_names(slots: [Index?], members: Set<Size>, start: Int, end: Int) -> [Text] {
+  decreases end - start
+
+  if end <= start {
+    []
+  } else {
+    member_names(slots, members, start, end - 1) + member_name(slots, members, end - 1)
+  }
+}
+
+spec fn member_name(slots: [Index?], members: Set<Size>, at: Int) -> [Text] {
+  if 0 <= at < slots.size and members.has(at) and slots[at] is some(index) {
+    [index.name]
+  } else {
+    []
+  }
+}
+
+// A plan lists its names from the front, and R7 gathers them from the back.
+proof fn member_names_from_back(slots: [Index?], members: Set<Size>, start: Int, end: Int) {
+  require start < end
+  decreases end - start
+  claim member_names(slots, members, start, end)
+    == member_name(slots, members, start) + member_names(slots, members, start + 1, end)
+
+  if start < end - 1 { member_names_from_back(slots, members, start, end - 1) }
+}
+
+proof fn chosen_by_slots(
+  slots: [Index?],
+  slot_by_name: Map<Text, Size>,
+  members: Set<Size>,
+  at: Int,
+) {
+  require has_true_names(slots, slot_by_name), all_can_go(slots, members), 0 <= at <= slots.size
+  require every i in 0..slots.size { members.has(i) or must_stay(slots, i, members) }
+  decreases slots.size - at
+  claim chosen(filled(slots), filled(slots[..at]).size)
+    == member_names(slots, members, at, slots.size)
+
+  if at < slots.size {
+    chosen_by_slots(slots, slot_by_name, members, at + 1)
+    position_in_filled(slots, at)
+    later = member_names(slots, members, at + 1, slots.size)
+    member_names_are_exact(slots, slot_by_name, members, at + 1, slots.size)
+    member_names_from_back(slots, members, at, slots.size)
+    if slots[at] is some(index) {
+      visit_by_slots(slots, members, at, index, [index.name] + later)
+    }
+  }
+}
+
+proof fn member_names_are_exact(
+  slots: [Index?],
+  slot_by_name: Map<Text, Size>,
+  members: Set<Size>,
+  start: Int,
+  end: Int,
+) {
+  require has_true_names(slots, slot_by_name), 0 <= start <= end <= slots.size
+  decreases end - start
+  claim every at, slot in slots {
+    if slot is some(index) {
+      member_names(slots, members, start, end).has(index.name)
+        == (start <= at < end and members.has(at))
+    }
+  }
+
+  if start < end {
+    member_names_are_exact(slots, slot_by_name, members, start, end - 1)
+  }
+}
+
+proof fn position_in_filled(slots: [Index?], at: Int) {
+  require 0 <= at < slots.size
+  claim filled(slots[..at + 1]).size == filled(slots[..at]).size + Int(slots[at] is not none)
+  claim if slots[at] is not none {
+    identical(filled(slots).get(filled(slots[..at]).size), slots[at])
+  }
+
+  if at < slots.size - 1 { position_in_filled(slots[..slots.size - 1], at) }
+}
+
+// R7's test of one index agrees with whether it's a member.
+proof fn visit_by_slots(
+  slots: [Index?],
+  members: Set<Size>,
+  at: Int,
+  index: Index,
+  enlarged: [Text],
+) {
+  require 0 <= at < slots.size, identical(slots[at], some(index))
+  require all_can_go(slots, members), members.has(at) or must_stay(slots, at, members)
+  require every i, slot in slots {
+    if slot is some(other) {
+      enlarged.has(other.name) == (i == at or (i > at and members.has(i)))
+    }
+  }
+
+  claim is_safe(filled(slots), enlarged) == members.has(at)
+
+  filled_has_just_the_slots(slots)
 }
 
 // A safe set stays safe when it gains a member that can go itself.
