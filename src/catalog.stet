@@ -6,7 +6,8 @@ import ./indexes {
   Index, Mismatch, enforces, path_mismatch, serves, unique_mismatch, why_not_enforces,
   why_not_serves,
 }
-import ./problems { Problem }
+import ./predicates { is_satisfiable }
+import ./problems { Problem, is_well_formed, is_within_limits }
 
 part proofs/catalog
 
@@ -71,8 +72,19 @@ fn Catalog.push(edit self, take index: Index) {
   @slots.push(index)
 }
 
+// The first of the spec's failures that applies to adding this index, if any does.
+pub spec fn why_refused(index: Index, indexes: [Index]) -> Problem? {
+  if not is_well_formed(index) { return :malformed }
+  if not is_within_limits(index) { return :limit }
+  if indexes.count(other => other.table == index.table) >= 1000 { return :limit }
+  if any other in indexes { other.name == index.name } { return :duplicate }
+  if not is_satisfiable(index.predicate) { return :contradiction }
+  none
+}
+
 // Returns the catalog with the index at its end, or else the same catalog and what's wrong.
 pub fn add(take catalog: Catalog, take index: Index) -> (Catalog, Problem?) {
+  claim result.1 == why_refused(index, (old catalog).indexes())
   claim if result.1 is none {
     identical(result.0.indexes(), (old catalog).indexes() + [index])
   } else {
@@ -86,7 +98,11 @@ pub fn add(take catalog: Catalog, take index: Index) -> (Catalog, Problem?) {
 
 fn Catalog.refusal(self, index: Index) -> Problem? {
   claim if result is none { not @slot_by_name.has(index.name) }
+  claim result == why_refused(index, @indexes())
 
+  proof filled_has_just_the_slots(@slots)
+  proof listed_counts_table(@slots, @slots_by_table.get(index.table) else [], index.table)
+  proof predicates.contradiction_is_exact(index.predicate)
   if problems.in_index(index) is some(problem) { return problem }
   if @slots_by_table.get(index.table) is some(slots)
       and slots.size >= problems.max_indexes_per_table {

@@ -35,6 +35,10 @@ pub spec fn satisfies(row: Row, conditions: [Condition]) -> Bool {
   every condition in conditions { passes(row.cell(condition.column), condition.test) }
 }
 
+pub spec fn is_satisfiable(predicate: Predicate) -> Bool {
+  any row: Row { satisfies(row, predicate.conditions) }
+}
+
 pub spec fn entails(first: Predicate, second: Predicate) -> Bool {
   every row: Row {
     if satisfies(row, first.conditions) { satisfies(row, second.conditions) }

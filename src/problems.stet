@@ -14,17 +14,63 @@ const max_bound = Int(10).pow(max_digits) - 1
 
 const name_characters = ascii_set_where(c => c is 'a'..='z' | 'A'..='Z' | '0'..='9' | '_' | '.')
 
+// The spec's forms and limits. They write out its numbers, so that a slip in a constant is caught.
+
+spec fn can_start_name(c: u8) -> Bool { 'a' <= c <= 'z' or 'A' <= c <= 'Z' or c == '_' }
+
+pub spec fn has_name_form(word: [u8]) -> Bool {
+  word.size > 0
+    and can_start_name(word[0])
+    and every c in word { can_start_name(c) or '0' <= c <= '9' or c == '.' }
+}
+
+pub spec fn is_well_formed(index: Index) -> Bool {
+  has_name_form(index.name)
+    and has_name_form(index.table)
+    and index.keys.size > 0
+    and index.keys.all_distinct(key => key.column)
+    and (every key in index.keys { has_name_form(key.column) })
+    and every condition in index.predicate.conditions { has_name_form(condition.column) }
+}
+
+pub spec fn is_within_limits(index: Index) -> Bool {
+  index.name.size <= 128
+    and index.table.size <= 128
+    and index.keys.size <= 32
+    and index.predicate.conditions.size <= 32
+    and (every key in index.keys { key.column.size <= 128 })
+    and every condition in index.predicate.conditions {
+      condition.column.size <= 128
+        and if condition.test is :compare(_, n) {
+          -999_999_999_999_999_999 <= n <= 999_999_999_999_999_999
+        }
+    }
+}
+
 // Whether this has the form of a name. It may still be too long.
 pub fn is_name(word: [u8]) -> Bool {
+  claim result == has_name_form(word)
+
   word.first() is some('a'..='z' | 'A'..='Z' | '_') and word.skip(1, name_characters) == word.size
 }
 
 pub fn repeats_a_column(keys: [Key]) -> Bool {
+  claim result == not keys.all_distinct(key => key.column)
+
   Set.of(keys.map(key => key.column[..])).size < keys.size
 }
 
 // Returns what's wrong with the form or the size of these names, if anything.
 pub fn in_names(names: [Str]) -> Problem? {
+  claim result
+    == if any name in names { not has_name_form(name) } {
+      :malformed
+    } else if any name in names { name.size > 128 } {
+      :limit
+    } else {
+      none
+    }
+
   if not names.all(name => is_name(name)) { return :malformed }
   if names.any(name => name.size > max_name_size) { return :limit }
   none
@@ -32,6 +78,15 @@ pub fn in_names(names: [Str]) -> Problem? {
 
 // Returns what's wrong with the form or the size of an index, if anything.
 pub fn in_index(index: Index) -> Problem? {
+  claim result
+    == if not is_well_formed(index) {
+      :malformed
+    } else if not is_within_limits(index) {
+      :limit
+    } else {
+      none
+    }
+
   if index.keys.is_empty() or repeats_a_column(index.keys) { return :malformed }
 
   conditions = index.predicate.conditions

@@ -48,6 +48,26 @@ proof fn filled_has_just_the_slots(slots: [Index?]) {
   }
 }
 
+// A table's list is as long as the table has indexes.
+proof fn listed_counts_table(slots: [Index?], listed: [Size], table: Text) {
+  require is_in_catalog_order(listed), every at in listed { at < slots.size }
+  require every at, slot in slots {
+    listed.has(at) == (slot is some(index) and index.table == table)
+  }
+
+  claim listed.size == filled(slots).count(index => index.table == table)
+
+  if slots.size > 0 {
+    last = slots.size - 1
+    if listed.has(last) {
+      prove listed[listed.size - 1] == last
+      listed_counts_table(slots[..last], listed[..listed.size - 1], table)
+    } else {
+      listed_counts_table(slots[..last], listed, table)
+    }
+  }
+}
+
 // What comes first among the slots comes first in the catalog.
 proof fn first_by_slots(slots: [Index?], at: Int, is_wanted: fn(Index) -> Bool) {
   require 0 <= at < slots.size, slots[at] is some(index) and is_wanted(index)
