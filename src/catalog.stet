@@ -21,6 +21,17 @@ pub type Catalog {
   claim has_true_names(@slots, @slot_by_name)
   claim has_true_tables(@slots, @slots_by_table)
   claim every _, listed in @slots_by_table { is_in_catalog_order(listed) }
+  // Whichever operations built it, a catalog has no invalid index and no overfull table.
+  claim every slot in @slots {
+    if slot is some(index) { is_valid(index) }
+  }
+  claim every table: Text { @slots.count(slot => is_on(slot, table)) <= 1000 }
+
+spec fn is_valid(index: Index) -> Bool {
+  is_well_formed(index) and is_within_limits(index) and is_satisfiable(index.predicate)
+}
+
+spec fn is_on(slot: Index?, table: Text) -> Bool { slot is some(index) and index.table == table }
 
 pub fn Catalog.new() -> Catalog {
   claim result.indexes() == []
@@ -64,7 +75,8 @@ fn Catalog.index_at(self, slot: Size) -> read Index {
 }
 
 fn Catalog.push(edit self, take index: Index) {
-  proved require not @slot_by_name.has(index.name)
+  proved require not @slot_by_name.has(index.name), is_valid(index)
+  proved require @slots.count(slot => is_on(slot, index.table)) < 1000
   claim identical(@slots, old @slots + [some(index)])
 
   @slot_by_name[index.name] = @slots.size
@@ -92,6 +104,7 @@ pub fn add(take catalog: Catalog, take index: Index) -> (Catalog, Problem?) {
   }
 
   if catalog.refusal(index) is some(problem) { return (catalog, problem) }
+  proof filled_keeps_counts(catalog.slots, index.table)
   catalog.push(index)
   (catalog, none)
 }
@@ -365,6 +378,11 @@ fn compacted(take catalog: Catalog) -> Catalog {
     invariant identical(compact.indexes(), filled(slots[..at]))
     invariant every name, _ in compact.slot_by_name {
       any i in 0..at { slots[i] is some(index) and index.name == name }
+    }
+
+    invariant every table: Text {
+      compact.slots.count(each => is_on(each, table))
+        == slots[..at].count(each => is_on(each, table))
     }
 
     if take slot is some(index) { compact.push(index) }

@@ -48,6 +48,11 @@ proof fn filled_has_just_the_slots(slots: [Index?]) {
   }
 }
 
+proof fn filled_keeps_counts(slots: [Index?], table: Text) {
+  claim filled(slots).count(index => index.table == table)
+    == slots.count(slot => is_on(slot, table))
+}
+
 // A table's list is as long as the table has indexes.
 proof fn listed_counts_table(slots: [Index?], listed: [Size], table: Text) {
   require is_in_catalog_order(listed), every at in listed { at < slots.size }
