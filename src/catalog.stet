@@ -7,7 +7,7 @@ import ./indexes {
   why_not_serves,
 }
 import ./predicates { is_satisfiable }
-import ./problems { Problem, is_well_formed, is_within_limits }
+import ./problems { Problem, has_name_form, is_well_formed, is_within_limits }
 
 part proofs/catalog
 
@@ -158,6 +158,7 @@ pub spec fn compares(coverage: Coverage, a: Index, b: Index) -> Bool {
 // Says whether the index named a serves and enforces the one named b.
 pub fn covers(catalog: Catalog, a: Str, b: Str) -> Coverage {
   claim (result is :failed(_)) == not (catalog.has(a) and catalog.has(b))
+  claim if result is :failed(problem) { problem == why_not_found([a, b]) }
   claim every cover in catalog.indexes() {
     every covered in catalog.indexes() {
       if cover.name == a and covered.name == b { compares(result, cover, covered) }
@@ -179,8 +180,14 @@ fn answer(mismatch: Mismatch?) -> Answer {
   if mismatch is some(test) { :no(test) } else { :yes }
 }
 
-// The problem with some names that aren't all in the catalog. Those that are there are well formed,
-// so forms only need checking once a lookup has failed.
+// The first of the spec's failures that applies to some names that aren't all in the catalog.
+pub spec fn why_not_found(names: [Str]) -> Problem {
+  if any name in names { not has_name_form(name) } { return :malformed }
+  if any name in names { name.size > 128 } { return :limit }
+  :unknown
+}
+
+// The names in a catalog are all valid, so forms only need checking once a lookup has failed.
 fn lookup_problem(names: [Str]) -> Problem { problems.in_names(names) else :unknown }
 
 // Why a member of a set can't be removed.
@@ -214,6 +221,7 @@ pub spec fn is_first_fault(name: Text, fault: Fault, indexes: [Index], names: [T
 // Says whether the named indexes can all be removed together. Repeated names count once.
 pub fn check(catalog: Catalog, names: [Text]) -> Verdict {
   claim (result is :failed(_)) == not catalog.knows(names)
+  claim if result is :failed(problem) { problem == why_not_found(names.map(name => name[..])) }
 
   // P2
   claim (result is :safe) == (catalog.knows(names) and is_safe(catalog.indexes(), names))
@@ -327,6 +335,7 @@ pub fn drop(take catalog: Catalog, names: [Text]) -> (Catalog, DropOutcome) {
 
   // A refusal is the one that check gives.
   claim (result.1 is :failed(_)) == not (old catalog).knows(names)
+  claim if result.1 is :failed(problem) { problem == why_not_found(names.map(name => name[..])) }
   claim if result.1 is :unsafe(name, fault) { is_first_fault(name, fault, before, names) }
 
   // Whatever is asked for, no access path, uniqueness constraint or pinned index is lost.
