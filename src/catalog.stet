@@ -68,6 +68,13 @@ pub spec fn is_covered(index: Index, indexes: [Index]) -> Bool {
     and (not index.is_unique or any other in indexes { enforces(other, index) })
 }
 
+// No path or constraint is lost, even that of an index which was dropped long ago.
+pub spec fn keeps_cover(before: [Index], after: [Index]) -> Bool {
+  every index: Index {
+    if is_covered(index, before) { is_covered(index, after) }
+  }
+}
+
 fn Catalog.index_at(self, slot: Size) -> read Index {
   proved require slot < @slots.size and @slots[slot] is not none
 
@@ -340,6 +347,7 @@ pub fn drop(take catalog: Catalog, names: [Text]) -> (Catalog, DropOutcome) {
 
   // Whatever is asked for, no access path, uniqueness constraint or pinned index is lost.
   claim every index in before { is_covered(index, after) }
+  claim keeps_cover(before, after) by { cover_passes_on(before, after) }
   claim every index in before {
     if index.is_pinned {
       any kept in after { identical(kept, index) }

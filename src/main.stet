@@ -5,11 +5,18 @@ must only panic explicitly
 import io
 import streams
 import system
-import ./catalog as library { Answer, Catalog, Fault, Plan }
+import ./catalog as library { Answer, Catalog, Fault, Plan, is_covered, keeps_cover }
 import ./operations { Operation }
 import ./problems { Problem }
 
 fn main() -> u8 uses Env.args, Stdin, Console, Stderr, Log {
+  // P5, over the whole session: every index accepted so far is still served and enforced.
+  claim before run_line(catalog, _) {
+    every library.add(_, index) returned outcome {
+      if outcome.1 is none { is_covered(index, catalog.indexes()) }
+    }
+  }
+
   if not Env.args().is_empty() {
     io.print_error("usage")
     return 2
@@ -17,6 +24,10 @@ fn main() -> u8 uses Env.args, Stdin, Console, Stderr, Log {
 
   var catalog = Catalog(), exit_code: u8 = 0, lines = streams.LineReader.new(system.no_limit)
   while lines.next(() => io.read_stdin_chunk()) {
+    invariant every library.add(_, index) returned outcome {
+      if outcome.1 is none { is_covered(index, catalog.indexes()) }
+    }
+
     // Bytes that aren't UTF-8 become a character that's in no valid word.
     run_line(edit catalog, lines.line().utf8_lossy()) catch problem {
       Console.print("error {problem.name}")
@@ -29,6 +40,23 @@ fn main() -> u8 uses Env.args, Stdin, Console, Stderr, Log {
 }
 
 fn run_line(edit catalog: Catalog, line: Str) {
+  spec before = (old catalog).indexes()
+
+  // An index is covered once it's accepted, and no later line ends that.
+  claim every library.add(_, index) returned outcome {
+    if outcome.1 is none { is_covered(index, catalog.indexes()) }
+  }
+
+  claim keeps_cover(before, catalog.indexes())
+
+  claim every index in before {
+    if index.is_pinned {
+      any kept in catalog.indexes() { identical(kept, index) }
+    }
+  }
+
+  claim if fails { identical(catalog, old catalog) }
+
   operation = operations.parse(line) else return
   match take operation {
     :add(index) => {

@@ -211,6 +211,12 @@ proof fn filters_combine(indexes: [Index], names: [Text], at: Int) {
   if indexes.size > 0 { filters_combine(indexes[..indexes.size - 1], names, at) }
 }
 
+// Whatever covers these indexes also covers all that they did.
+proof fn cover_passes_on(before: [Index], after: [Index]) {
+  require every index in before { is_covered(index, after) }
+  claim keeps_cover(before, after)
+}
+
 // When R7 visits slot `at`, the set has only that slot and the members after it.
 spec fn has_stand_in_at_visit(
   slots: [Index?],
