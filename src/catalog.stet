@@ -103,6 +103,7 @@ pub spec fn why_refused(index: Index, indexes: [Index]) -> Problem? {
 
 // Returns the catalog with the index at its end, or else the same catalog and what's wrong.
 pub fn add(take catalog: Catalog, take index: Index) -> (Catalog, Problem?) {
+  claim terminates
   claim result.1 == why_refused(index, (old catalog).indexes())
   claim if result.1 is none {
     identical(result.0.indexes(), (old catalog).indexes() + [index])
@@ -136,6 +137,7 @@ fn Catalog.refusal(self, index: Index) -> Problem? {
 
 // Returns the names in catalog order.
 pub fn list(catalog: Catalog) -> List<Text> {
+  claim terminates
   claim result == catalog.indexes().map(index => index.name)
 
   var names = List<Text>()
@@ -164,6 +166,7 @@ pub spec fn compares(coverage: Coverage, a: Index, b: Index) -> Bool {
 
 // Says whether the index named a serves and enforces the one named b.
 pub fn covers(catalog: Catalog, a: Str, b: Str) -> Coverage {
+  claim terminates
   claim (result is :failed(_)) == not (catalog.has(a) and catalog.has(b))
   claim if result is :failed(problem) { problem == why_not_found([a, b]) }
   claim every cover in catalog.indexes() {
@@ -227,6 +230,7 @@ pub spec fn is_first_fault(name: Text, fault: Fault, indexes: [Index], names: [T
 
 // Says whether the named indexes can all be removed together. Repeated names count once.
 pub fn check(catalog: Catalog, names: [Text]) -> Verdict {
+  claim terminates
   claim (result is :failed(_)) == not catalog.knows(names)
   claim if result is :failed(problem) { problem == why_not_found(names.map(name => name[..])) }
 
@@ -330,6 +334,8 @@ pub type DropOutcome = dropped(count: Size) | unsafe(name: Text, fault: Fault) |
 pub fn drop(take catalog: Catalog, names: [Text]) -> (Catalog, DropOutcome) {
   spec before = (old catalog).indexes()
   spec after = result.0.indexes()
+
+  claim terminates
 
   // P4
   claim if (old catalog).knows(names) and is_safe(before, names) {
@@ -468,6 +474,8 @@ pub spec fn can_be_trusted(
 // Proposes as many removals as are safe together, and prefers to keep earlier indexes (R7 and R8).
 pub fn plan(catalog: Catalog) -> Plan {
   spec names = result.removals.map(removal => removal.name)
+
+  claim terminates
 
   // P3
   claim catalog.knows(names) and is_safe(catalog.indexes(), names)

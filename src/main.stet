@@ -1,6 +1,6 @@
 // The driver. It reads one operation a line from standard input, and prints each one's answer.
 
-must only panic explicitly
+must not panic
 
 import io
 import streams

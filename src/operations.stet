@@ -117,5 +117,14 @@ fn parse_test(edit words: Words) -> Test? {
   digits = number.trim_prefix("-")
   if digits.is_empty() or not digits.bytes.all(byte => byte.is_digit()) { fail Problem.malformed }
   if digits.size > problems.max_digits { return none }
+  proof digits_are_bounded(digits)
+  proof pow10_grows(digits.size, 18)
   :compare(operator, number.to_int() else panic("18 digits fit in an Int"))
+}
+
+proof fn digits_are_bounded(digits: [u8]) {
+  require every c in digits { '0' <= c <= '9' }
+  claim value_of_digits(digits, 10) < pow10(digits.size)
+
+  if digits.size > 0 { digits_are_bounded(digits[..digits.size - 1]) }
 }

@@ -143,6 +143,8 @@ pub fn Predicate.new(take conditions: List<Condition> = []) -> Predicate {
 }
 
 pub fn implies(first: Predicate, second: Predicate) -> Bool {
+  claim terminates
+
   // P1
   claim result == entails(first, second)
 
