@@ -73,6 +73,30 @@ test "drop prints how many went, or why none can" with scenarios {
   )
 }
 
+test "names that differ only in case are different" with scenarios {
+  expect_output(
+    """
+      index a t x where n = 1
+      index A T x where n = 1
+      index b t X where n = 1
+      index c t x where N = 1
+      index d t x,X where n is null and N is not null
+      covers a A
+      plan
+
+      """,
+    "ok\nok\nok\nok\nok\npath=no:table unique=none\nkept 5 removed 0\n",
+  )
+}
+
+test "numbers that differ only in their first or last of 18 digits are different" with scenarios {
+  other = each("999999999999999998", "899999999999999999", "-999999999999999999")
+  expect_output(
+    "index a t x where n = 999999999999999999\nindex b t x where n = {other}\nplan\n",
+    "ok\nok\nkept 2 removed 0\n",
+  )
+}
+
 type LineCount = Int where 0 <= it <= 80
 
 fn expect_as_model(input: [u8]) {
@@ -94,6 +118,38 @@ test "P6: the driver agrees with the model on damaged input" (
   var input = session(seed, 20).into_bytes()
   for (at, byte) in damage { input[Int(at) % input.size] = byte }
   expect_as_model(input + tail)
+}
+
+// Which error wins depends on what follows a bad word, so the line is also cut at each later word.
+test "P6: the driver agrees with the model when any one word is replaced" with scenarios {
+  words = each(
+    "index n t x,y:desc unique pinned where n >= 1 and m is not null",
+    "index n t x where n is null and m = -1",
+    "covers a b",
+    "check a b",
+    "drop b a",
+    "plan",
+    "list",
+  )
+    .words()
+    .map(word => "{word}")
+  others =
+    "a A z 1 -1 + # = == x,x x:ascending x:DESC is not null NULL and where unique pinned".words()
+        .map(word => "{word}")
+      + ["0".repeat(19), "n".repeat(129), "n".repeat(129) + "!"]
+  var input = "index a t x\nindex b t x\nindex all t x,y:desc unique\n"
+  for at, word in words {
+    for other in others + [word.upper_ascii(), word + "x", word[1..], "{word} {word}"] {
+      for end in at + 1..=words.size {
+        input += (words[..at] + [other] + words[at + 1..end]).join(" ")
+
+        // The next line needs n to be free, and a and b to be there.
+        input += "\ndrop n\nindex a t x\nindex b t x\n"
+      }
+    }
+  }
+
+  expect_as_model(input + "list")
 }
 
 // What remains is the driver's word, and only the judging of it is the model's.

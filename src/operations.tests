@@ -59,3 +59,67 @@ test "digits are counted as written, once the line is known to be well formed" {
   expect parse("index a t x where n > {zeros}1 and") fails :missing
   expect parse("index a t x where n > {zeros}1 or") fails :malformed
 }
+
+// Among these are keywords, and names that differ only in case.
+const spellings: List<Text> = [
+  "x", "X", "_", "a.B_9", "is", "null", "and", "where", "unique", "desc",
+]
+
+type Name = Int where 0 <= it < 10
+type Bound = Int where -999_999_999_999_999_999 <= it <= 999_999_999_999_999_999
+
+type WrittenTest =
+  | equal(Bound)
+  | below(Bound)
+  | at_most(Bound)
+  | above(Bound)
+  | at_least(Bound)
+  | null
+  | not_null
+
+fn text_and_meaning(test: WrittenTest) -> (Text, Test) {
+  match test {
+    :equal(n) => ("= {n}", :compare(:equal, n))
+    :below(n) => ("< {n}", :compare(:below, n))
+    :at_most(n) => ("<= {n}", :compare(:at_most, n))
+    :above(n) => ("> {n}", :compare(:above, n))
+    :at_least(n) => (">= {n}", :compare(:at_least, n))
+    :null => ("is null", :is_null)
+    :not_null => ("is not null", :is_not_null)
+  }
+}
+
+test "an index that's written out reads back exactly" (
+  name: Name,
+  table: Name,
+  keys: List<(Name, Bool)>,
+  is_unique: Bool,
+  is_pinned: Bool,
+  tests: List<(Name, WrittenTest)>,
+) {
+  var index = Index {
+    name: spellings[name],
+    table: spellings[table],
+    keys: [Key { column: "K" }],
+    is_unique,
+    is_pinned,
+  }
+
+  var line = "index {index.name} {index.table} K", conditions = List<Condition>()
+  for at, (stem, is_descending) in keys {
+    column = "{spellings[stem]}{at}"
+    line += if is_descending { ",{column}:desc" } else { ",{column}" }
+    index.keys.push(Key { column, direction: if is_descending { :descending } else { :ascending } })
+  }
+
+  if is_unique { line += " unique" }
+  if is_pinned { line += " pinned" }
+  for at, (column, written) in tests {
+    (text, test) = text_and_meaning(written)
+    line += " {if at == 0 { "where" } else { "and" }} {spellings[column]} {text}"
+    conditions.push(Condition { column: spellings[column], test })
+  }
+
+  index.predicate = Predicate(conditions)
+  expect parse(line) == Operation.add(index)
+}
