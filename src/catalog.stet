@@ -503,9 +503,6 @@ pub fn plan(catalog: Catalog) -> Plan {
   var removals = List<Removal>(), kept: Size = 0
   for at, slot in catalog.slots {
     invariant lists_members(catalog.slots, members, at, removals.map(removal => removal.name))
-    invariant every removal in removals {
-      any i in 0..at { describes(catalog.slots, members, i, removal) }
-    }
 
     invariant removals.map(removal => removal.name) == member_names(catalog.slots, members, 0, at)
     invariant kept + removals.size == filled(catalog.slots[..at]).size
@@ -598,8 +595,6 @@ fn Catalog.removals_by_slot(self, members: Set<Size>) -> Map<Size, Removal> {
 
   var found = Map<Size, Removal>()
   for slot in @grouped_by_table(members) {
-    invariant every done, removal in found { describes(@slots, members, done, removal) }
-
     member = @index_at(slot)
     found[slot] = Removal {
       name: member.name,

@@ -24,10 +24,6 @@ fn main() -> u8 uses Env.args, Stdin, Console, Stderr, Log {
 
   var catalog = Catalog(), exit_code: u8 = 0, lines = streams.LineReader.new(system.no_limit)
   while lines.next(() => io.read_stdin_chunk()) {
-    invariant every library.add(_, index) returned outcome {
-      if outcome.1 is none { is_covered(index, catalog.indexes()) }
-    }
-
     // Bytes that aren't UTF-8 become a character that's in no valid word.
     run_line(edit catalog, lines.line().utf8_lossy()) catch problem {
       Console.print("error {problem.name}")

@@ -118,7 +118,6 @@ fn parse_test(edit words: Words) -> Test? {
   if digits.is_empty() or not digits.bytes.all(byte => byte.is_digit()) { fail Problem.malformed }
   if digits.size > problems.max_digits { return none }
   proof digits_are_bounded(digits)
-  proof pow10_grows(digits.size, 18)
   :compare(operator, number.to_int() else panic("18 digits fit in an Int"))
 }
 

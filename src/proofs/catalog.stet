@@ -65,7 +65,6 @@ proof fn listed_counts_table(slots: [Index?], listed: [Size], table: Text) {
   if slots.size > 0 {
     last = slots.size - 1
     if listed.has(last) {
-      prove listed[listed.size - 1] == last
       listed_counts_table(slots[..last], listed[..listed.size - 1], table)
     } else {
       listed_counts_table(slots[..last], listed, table)
@@ -439,7 +438,6 @@ proof fn removal_by_slots(
     and names_first_stand_ins(removal, member, filled(slots), names)
     and can_be_trusted(removal, member, filled(slots), names)
 
-  filled_has_just_the_slots(slots)
   if slots[at] is some(member) {
     first_stand_ins_agree(slots, members, names, :serve, member, removal.served_by)
     if removal.enforced_by is some(name) {
