@@ -526,6 +526,17 @@ pub fn plan(catalog: Catalog) -> Plan {
   Plan { removals, kept }
 }
 
+// A whole plan can be dropped at once, and then a second plan finds nothing more.
+pub proof fn one_plan_is_enough(catalog: Catalog) {
+  spec names = plan(catalog).names()
+  spec dropped = drop(catalog, names)
+  spec again = plan(dropped.0).removals.map(removal => removal.name)
+
+  claim dropped.1 is :dropped(_) and again.size == 0
+
+  if again.first() is some(name) { safe_in_turn(catalog.indexes(), names, again, name) }
+}
+
 // Returns the slots that R7 puts in the set.
 fn Catalog.removable(self) -> Set<Size> {
   claim every at in result { at < @slots.size and @slots[at] is not none }

@@ -216,6 +216,30 @@ proof fn cover_passes_on(before: [Index], after: [Index]) {
   claim keeps_cover(before, after)
 }
 
+proof fn safe_set_is_covered(indexes: [Index], names: [Text]) {
+  require is_safe(indexes, names)
+  claim every index in indexes {
+    is_covered(index, indexes.filter(other => not names.has(other.name)))
+  }
+}
+
+// An index that can go after a safe drop could have gone with it.
+proof fn safe_in_turn(indexes: [Index], first: [Text], second: [Text], name: Text) {
+  require is_safe(indexes, first), second.has(name)
+  require is_safe(indexes.filter(index => not first.has(index.name)), second)
+  claim is_safe(indexes, first + [name])
+
+  left = indexes.filter(index => not first.has(index.name))
+  last = left.filter(index => not second.has(index.name))
+  safe_set_is_covered(indexes, first)
+  safe_set_is_covered(left, second)
+  cover_passes_on(left, last)
+  prove every index in indexes { is_covered(index, last) }
+  prove every index in last {
+    not (first + [name]).has(index.name) and any other in indexes { identical(other, index) }
+  }
+}
+
 // When R7 visits slot `at`, the set has only that slot and the members after it.
 spec fn has_stand_in_at_visit(
   slots: [Index?],
