@@ -231,7 +231,6 @@ proof fn safe_in_turn(indexes: [Index], first: [Text], second: [Text], name: Tex
 
   left = indexes.filter(index => not first.has(index.name))
   last = left.filter(index => not second.has(index.name))
-  safe_set_is_covered(indexes, first)
   safe_set_is_covered(left, second)
   cover_passes_on(left, last)
   prove every index in indexes { is_covered(index, last) }
