@@ -21,3 +21,4 @@
   a byte-order mark, is part of a word, and so makes it malformed.
 - A comment may hold any bytes, even ones that aren't UTF-8.
 - If standard input can't be read, the driver says so on standard error and exits with 1.
+- If standard output can't be written, as on a full disk, it says so and exits with 101.

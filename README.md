@@ -39,29 +39,54 @@ test "an index on (x) is redundant beside one on (x, y)" {
 ```
 
 ## What's proved
-These hold for every call that returns, given the claims of Stet's own library.
-- **P1.** `implies` is true exactly when every row that satisfies the first predicate satisfies the
-  second, with nulls and integers of any size. A predicate is marked as a contradiction exactly when
-  no row satisfies it.
-- **P2.** `check` answers safe exactly when all the names are known, no member is pinned, and
-  non-members serve every member and enforce every unique one.
-- **P3.** The set that `plan` gives is safe, and becomes unsafe if any one kept index joins it.
-- **P4.** `drop` removes exactly the named indexes, keeps the order of the rest and counts them
-  rightly, if all are known and the set is safe. Otherwise the catalog is unchanged.
-- After any one `drop`, each index from before it is still served and, if unique, enforced, and each
-  pinned one is still there. Serving and enforcing are transitive.
-- An index that enforces another forbids every pair of rows that the other forbids.
-- `add` either puts the index at the end or changes nothing, and `list` gives the names in order.
+The proofs assume the claims of Stet's own library, and that memory doesn't run out. They hold the
+code to `spec` functions that restate SPEC.md, so whether those say what it means is for a reader to
+judge. `stet prove --list-claims` lists the claims.
 
-No index or sum in the program's own code can go out of range. Four `panic` calls state assumptions,
-such as that 18 digits fit in an Int. The compiler holds the driver to its arguments and standard
-streams, and the library to no outside access at all.
+Of the library, for every input:
+- **`implies` (P1)** is true exactly when every row that satisfies the first predicate satisfies the
+  second, with nulls and integers of any size.
+- **`add`** puts the index at the end exactly when it's well formed, is within the limits, has room
+  on its table, has a new name and can be satisfied by some row. Otherwise it changes nothing, and
+  gives the first error that applies. No catalog ever holds a malformed, oversized or contradictory
+  index, two indexes of one name, or over 1,000 on a table.
+- **`covers`** says yes exactly when one index serves or enforces the other, and otherwise names the
+  first test of R3 or R4 that fails. It answers about uniqueness just for a unique index.
+- **`check` (P2)** answers safe exactly when all the names are known, no member is pinned, and
+  non-members serve every member and enforce every unique one. An unsafe answer names the first
+  member in catalog order that has a fault, and its first reason (R6).
+- **`plan` (P3)** gives a set that's safe, and becomes unsafe if any one kept index joins it. It's
+  the set that R7 chooses, in catalog order, with the right count of kept indexes. Each stand-in
+  that it names is kept, does serve or enforce, and is the first that does (R8). Dropping a whole
+  plan succeeds, and a second plan then removes nothing.
+- **`drop` (P4)** removes exactly the named indexes, keeps the order of the rest and counts them
+  rightly, if all are known and the set is safe. Otherwise the catalog is unchanged, and the answer
+  is the one that `check` gives. No drop loses a path, a constraint or a pinned index.
+- **`list`** gives the names in catalog order.
+- `covers`, `check` and `drop` fail exactly when a name isn't in the catalog, with the first of
+  `malformed`, `limit` and `unknown` that applies.
+- Serving and enforcing are transitive, and an index that enforces another forbids every pair of
+  rows that the other forbids.
+- Each of the seven functions comes to an end. How long it takes isn't proved.
+
+Of the driver, for every session:
+- **P5.** After each line, every index that `add` has accepted is served by one in the catalog and,
+  if unique, enforced by one. No line loses a pinned index, and one that fails leaves the catalog as
+  it was.
+- Neither the driver nor the library panics: no index or sum goes out of range, and none of the four
+  `panic` calls can be reached.
+
+The compiler also holds the driver to its arguments and standard streams, and the library to no
+outside access at all.
 
 ## What's only tested
-- **P5** over whole sessions, and **P6**: the driver is compared with a plain model
-  (src/model.tests) on random and damaged input.
-- Reading lines and printing answers, which indexes `add` refuses, which error is reported, and the
-  answers of `covers`.
-- Which member and reason an unsafe answer names, which of the possible plans is chosen (R7), and a
-  plan's order, its count of kept indexes and the stand-ins that it names (R8).
-- The largest inputs, which test/largest.py runs through the built driver.
+The proofs are about values, and stop short of the text on either side. So P5 is proved of the
+indexes as the driver read them, and these are only tested:
+- That a line is read as it was written, and which error a badly written one gets.
+- That the driver makes the call that the line asks for, and prints that call's answer.
+- Line numbers, exit codes and the usage error.
+- **P6**, apart from panics. The driver is compared with a plain model (src/model.tests) on random
+  sessions, on damaged ones, and on sample lines with each word replaced in turn. P5 is tested from
+  the driver's text too.
+- The largest inputs (test/largest.py), and input that's unreadable or split between reads
+  (test/streams.py). Both run the built driver.

@@ -503,7 +503,6 @@ pub fn plan(catalog: Catalog) -> Plan {
   var removals = List<Removal>(), kept: Size = 0
   for at, slot in catalog.slots {
     invariant lists_members(catalog.slots, members, at, removals.map(removal => removal.name))
-
     invariant removals.map(removal => removal.name) == member_names(catalog.slots, members, 0, at)
     invariant kept + removals.size == filled(catalog.slots[..at]).size
 
