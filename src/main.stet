@@ -4,7 +4,7 @@ must not panic
 
 import io
 import streams
-import system
+import system { Stdout }
 import ./catalog as library { Answer, Catalog, Fault, Plan, is_covered, keeps_cover }
 import ./operations { Operation }
 import ./problems { Problem }
@@ -15,6 +15,11 @@ fn main() -> u8 uses Env.args, Stdin, Console, Stderr, Log {
     every library.add(_, index) returned outcome {
       if outcome.1 is none { is_covered(index, catalog.indexes()) }
     }
+  }
+
+  // Lost output is never silent: unless the exit code is 101, every answer was written out.
+  claim if fails or result != 101 {
+    after Console.print(_) returned _ { Stdout.flush returned :done }
   }
 
   if not Env.args().is_empty() {
