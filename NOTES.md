@@ -21,4 +21,5 @@
   a byte-order mark, is part of a word, and so makes it malformed.
 - A comment may hold any bytes, even ones that aren't UTF-8.
 - If standard input can't be read, the driver says so on standard error and exits with 1.
-- If standard output can't be written, as on a full disk, it says so and exits with 101.
+- If standard output can't be written, as on a full disk, it says so when the input ends, and exits
+  with 101 whatever else failed. A closed pipe ends it at once, quietly, with 141.

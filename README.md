@@ -73,6 +73,7 @@ Of the driver, for every session:
 - **P5.** After each line, every index that `add` has accepted is served by one in the catalog and,
   if unique, enforced by one. No line loses a pinned index, and one that fails leaves the catalog as
   it was.
+- If it exits with 0 or 1, everything that it printed was written to standard output.
 - Neither the driver nor the library panics: no index or sum goes out of range, and none of the four
   `panic` calls can be reached.
 
@@ -88,5 +89,5 @@ indexes as the driver read them, and these are only tested:
 - **P6**, apart from panics. The driver is compared with a plain model (src/model.tests) on random
   sessions, on damaged ones, and on sample lines with each word replaced in turn. P5 is tested from
   the driver's text too.
-- The largest inputs (test/largest.py), and input that's unreadable or split between reads
-  (test/streams.py). Both run the built driver.
+- The largest inputs (test/largest.py). Input that's unreadable or split between reads, and the
+  message for lost output (test/streams.py). Both run the built driver.

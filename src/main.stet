@@ -9,7 +9,7 @@ import ./catalog as library { Answer, Catalog, Fault, Plan, is_covered, keeps_co
 import ./operations { Operation }
 import ./problems { Problem }
 
-fn main() -> u8 uses Env.args, Stdin, Console, Stderr, Log {
+fn main() -> u8 uses Env.args, Stdin, Console, Stdout.flush, Stderr, Log {
   // P5, over the whole session: every index accepted so far is still served and enforced.
   claim before run_line(catalog, _) {
     every library.add(_, index) returned outcome {
@@ -27,6 +27,18 @@ fn main() -> u8 uses Env.args, Stdin, Console, Stderr, Log {
     return 2
   }
 
+  exit_code = run_session() catch e { io.report(1, "error: {e}") }
+
+  // The runtime only reports lost output if main returns 0, and one failed line is enough for 1.
+  if Stdout.flush() is not :done {
+    return io.report(101, "The program couldn't write its standard output.")
+  }
+
+  exit_code
+}
+
+// Returns 1 if any line failed, or else 0.
+fn run_session() -> u8 {
   var catalog = Catalog(), exit_code: u8 = 0, lines = streams.LineReader.new(system.no_limit)
   while lines.next(() => io.read_stdin_chunk()) {
     // Bytes that aren't UTF-8 become a character that's in no valid word.
