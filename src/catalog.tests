@@ -166,3 +166,20 @@ test "two predicates aren't merged to cover a third" {
   )
   expect plan(catalog_of(halves + [plain("whole", "x")])).removals == []
 }
+
+test "an index that's added and then dropped leaves an equal catalog" {
+  before = catalog_of([plain("a", "x"), plain("b", "y")])
+  (after, outcome) = drop(add(before, plain("c", "x")).0, ["c"])
+  expect outcome == :dropped(1) and after == before
+}
+
+test "catalogs are equal just when they have the same indexes in the same order" {
+  (a, b) = (plain("a", "x"), plain("b", "y"))
+  spare = plain("spare", "x")
+  all = each([spare, a, b], [a, spare, b], [a, b, spare])
+  rest = drop(catalog_of(all), ["spare"]).0
+  expect rest == catalog_of([a, b]) and catalog_of([a, b]) == rest
+  expect rest != catalog_of(all) and rest != catalog_of([a]) and rest != catalog_of([b, a])
+  expect rest != catalog_of([a, Index { ..b, is_pinned: true }])
+  expect rest != catalog_of([a, above(0, b)])
+}
