@@ -42,6 +42,15 @@ pub fn Catalog.new() -> Catalog {
 // The catalog as the spec sees it. The claims of the operations are all stated in these terms.
 pub spec fn Catalog.indexes(self) -> [Index] { filled(@slots) }
 
+// How a catalog came by its indexes makes no difference to a caller who compares it.
+pub proof fn equality_is_by_indexes(a: Catalog, b: Catalog) {
+  spec first = a.indexes()
+  spec second = b.indexes()
+
+  claim (a == b)
+    == (first.size == second.size and every i in 0..first.size { first[i] == second[i] })
+}
+
 pub spec fn Catalog.has(self, name: Str) -> Bool {
   any index in @indexes() { index.name == name }
 }
