@@ -20,6 +20,8 @@
 - Only a CR that's directly before an LF is part of a line's end. Any other CR, like a form feed or
   a byte-order mark, is part of a word, and so makes it malformed.
 - A comment may hold any bytes, even ones that aren't UTF-8.
+- In the library, `==` on indexes compares conditions as they were written, so `n > 5` differs from
+  `n >= 6`. To compare their meanings, call `implies` both ways.
 - If standard input can't be read, the driver says so on standard error and exits with 1.
 - If standard output can't be written, as on a full disk, it says so when the input ends, and exits
   with 101 whatever else failed. A closed pipe ends it at once, quietly, with 141.

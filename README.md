@@ -63,6 +63,7 @@ Of the library, for every input:
   rightly, if all are known and the set is safe. Otherwise the catalog is unchanged, and the answer
   is the one that `check` gives. No drop loses a path, a constraint or a pinned index.
 - **`list`** gives the names in catalog order.
+- Two catalogs are equal (`==`) exactly when they hold equal indexes in the same order.
 - `covers`, `check` and `drop` fail exactly when a name isn't in the catalog, with the first of
   `malformed`, `limit` and `unknown` that applies.
 - Serving and enforcing are transitive, and an index that enforces another forbids every pair of

@@ -42,6 +42,22 @@ pub fn Catalog.new() -> Catalog {
 // The catalog as the spec sees it. The claims of the operations are all stated in these terms.
 pub spec fn Catalog.indexes(self) -> [Index] { filled(@slots) }
 
+// Empty slots are only what's left of earlier drops, so they don't count.
+Catalog is Equal {
+  fn equals(self, other: Self) -> Bool { @in_order() == other.in_order() }
+}
+
+fn Catalog.in_order(self) -> List<Index> {
+  claim identical(result, @indexes())
+
+  var all = List<Index>()
+  for slot in @slots {
+    if slot is some(index) { all.push(index) }
+  }
+
+  all
+}
+
 // How a catalog came by its indexes makes no difference to a caller who compares it.
 pub proof fn equality_is_by_indexes(a: Catalog, b: Catalog) {
   spec first = a.indexes()
