@@ -16,8 +16,9 @@ exact rules, and NOTES.md the choices made where it's silent.
     remove u2 path=w unique=u1
     kept 2 removed 1
 
-A plan compares each pair of indexes on a table. A full table of 1,000 takes 0.02 to 0.2 s, or
-about 2 s if every name, key list and predicate is as long as it may be.
+A plan compares each pair of indexes on a table. A full table of 1,000 small ones takes 0.02 to
+0.2 s. With 32 keys and 32 conditions each it can take 2 s, or 5 s if every name is also as long as
+it may be.
 
 ## The library
 src/catalog.stet has `add`, `covers`, `plan`, `check`, `drop` and `list`, and src/predicates.stet
