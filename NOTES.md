@@ -4,6 +4,11 @@
 - Does the 128-character limit apply to a name that's only looked up? We take it that it does, so
   `covers`, `check` and `drop` answer `limit` for such a name, and not `unknown`.
 - Is a duplicate name on a full table `limit` or `duplicate`? We answer `limit`, the earlier code.
+- Who calls the library? Today only Stet code in this project can, since `stet add` finds no package
+  here. It could be made a package, or be exported to other languages.
+- Should a byte-order mark at the start, or lines that end in a lone CR, be accepted? We take it
+  that they shouldn't. So the mark makes line 1 malformed, and a CR-only file is one line, which is
+  skipped with no error if it starts with `#`.
 
 ## Rules that must always hold
 1. A drop never costs me an access path: every index that I ever added is served by one that's left.
