@@ -1,6 +1,6 @@
 import ./indexes { Key }
 import ./predicates { Condition, Predicate, Test }
-import ./samples { above, plain, unique_on }
+import ./samples { above, including, plain, unique_on }
 
 fn catalog_of(all: [Index]) -> Catalog {
   var catalog = Catalog()
@@ -39,6 +39,7 @@ test "a name of the wrong form is malformed wherever it is" {
   expect problem_adding(Index { ..good, name }) == :malformed
   expect problem_adding(Index { ..good, table: name }) == :malformed
   expect problem_adding(Index { ..good, keys: [Key { column: name }] }) == :malformed
+  expect problem_adding(Index { ..good, included: Set.of(["{name}"]) }) == :malformed
   expect problem_adding(with_conditions([Condition { column: name, test: :is_null }], good))
     == :malformed
   expect covers(catalog_of([good]), "a", name) == :failed(:malformed)
@@ -46,6 +47,10 @@ test "a name of the wrong form is malformed wherever it is" {
 
 test "keys can't be absent or repeated" {
   expect problem_adding(plain("a", each("", "x x", "x y -x"))) == :malformed
+}
+
+test "a key can't also be included" {
+  expect problem_adding(including("z y", plain("a", "x -y"))) == :malformed
 }
 
 test "each limit can be reached, but not passed" {
@@ -58,6 +63,9 @@ test "each limit can be reached, but not passed" {
   expect problem_adding(Index { ..good, name }) == expected
   expect problem_adding(Index { ..good, table: name }) == expected
   expect problem_adding(plain("a", name)) == expected
+  expect problem_adding(including(name, good)) == expected
+  expect problem_adding(including(List.filled_by(64 + excess, i => "c{i}").join(" "), good))
+    == expected
   expect problem_adding(with_conditions([on_name], good)) == expected
   expect problem_adding(plain("a", List.filled_by(32 + excess, i => "c{i}").join(" "))) == expected
   expect problem_adding(with_conditions(List.filled(32 + excess, on_n), good)) == expected

@@ -9,19 +9,21 @@ pub data Index {
   name: Text,
   table: Text,
   keys: List<Key>,
+  included: Set<Text> = Set(),  // Columns that are stored beside the keys, and give no order.
   is_unique: Bool = false,
   is_pinned: Bool = false,
   predicate: Predicate = Predicate(),
 }
 
 // A test of R3 or R4 that a pair of indexes fails.
-pub type Mismatch = table | plain | columns | direction | predicate
+pub type Mismatch = table | plain | columns | direction | include | predicate
 
 // R3
 pub spec fn serves(a: Index, b: Index) -> Bool {
   a.table == b.table
     and starts_with_columns_of(a, b)
     and scans_in_order_of(a, b)
+    and holds_included_of(a, b)
     and entails(b.predicate, a.predicate)
 }
 
@@ -35,10 +37,19 @@ spec fn scans_in_order_of(a: Index, b: Index) -> Bool {
       or (every i in 0..b.keys.size { a.keys[i].direction != b.keys[i].direction }))
 }
 
+spec fn holds_included_of(a: Index, b: Index) -> Bool {
+  every column in b.included { holds(a, column) }
+}
+
+pub spec fn holds(index: Index, column: Text) -> Bool {
+  index.included.has(column) or any key in index.keys { key.column == column }
+}
+
 pub spec fn why_not_serves(a: Index, b: Index) -> Mismatch? {
   if a.table != b.table { return :table }
   if not starts_with_columns_of(a, b) { return :columns }
   if not scans_in_order_of(a, b) { return :direction }
+  if not holds_included_of(a, b) { return :include }
   if not entails(b.predicate, a.predicate) { return :predicate }
   none
 }
@@ -65,6 +76,8 @@ pub spec fn why_not_enforces(a: Index, b: Index) -> Mismatch? {
   none
 }
 
+fn Index.has_key(self, column: Str) -> Bool { @keys.any(key => key.column == column) }
+
 // Returns the first test of R3 that fails, or none if a serves b.
 pub fn path_mismatch(a: Index, b: Index) -> Mismatch? {
   claim (result is none) == serves(a, b)
@@ -82,6 +95,7 @@ pub fn path_mismatch(a: Index, b: Index) -> Mismatch? {
   }
 
   if has_same and has_opposite { return :direction }
+  if not b.included.all(column => a.included.has(column) or a.has_key(column)) { return :include }
   if not implies(b.predicate, a.predicate) { return :predicate }
   none
 }
@@ -93,7 +107,7 @@ pub fn unique_mismatch(a: Index, b: Index) -> Mismatch? {
 
   if a.table != b.table { return :table }
   if not a.is_unique { return :plain }
-  if not a.keys.all(key => b.keys.any(other => other.column == key.column)) { return :columns }
+  if not a.keys.all(key => b.has_key(key.column)) { return :columns }
   if not implies(b.predicate, a.predicate) { return :predicate }
   none
 }

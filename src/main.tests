@@ -125,6 +125,7 @@ test "P6: the driver agrees with the model when any one word is replaced" with s
   words = each(
     "index n t x,y:desc unique pinned where n >= 1 and m is not null",
     "index n t x where n is null and m = -1",
+    "index n t x include y,z unique",
     "covers a b",
     "check a b",
     "drop b a",
@@ -133,10 +134,9 @@ test "P6: the driver agrees with the model when any one word is replaced" with s
   )
     .words()
     .map(word => "{word}")
-  others =
-    "a A z 1 -1 + # = == x,x x:ascending x:DESC is not null NULL and where unique pinned".words()
-        .map(word => "{word}")
-      + ["0".repeat(19), "n".repeat(129), "n".repeat(129) + "!"]
+  others = "a A z 1 -1 + # = == x,x x:ascending x:DESC is not null NULL and where include unique pinned".words()
+      .map(word => "{word}")
+    + ["0".repeat(19), "n".repeat(129), "n".repeat(129) + "!"]
   var input = "index a t x\nindex b t x\nindex all t x,y:desc unique\n"
   for at, word in words {
     for other in others + [word.upper_ascii(), word + "x", word[1..], "{word} {word}"] {
@@ -167,7 +167,10 @@ test "P5: every index ever accepted is still served and enforced" (seed: u64, li
           else panic("{name} was never added")
       )
     for index in accepted {
-      expect remaining.any(other => model.serves(other, index) == "yes")
+      expect remaining.any(
+        other => model.serves(other, index) == "yes"
+          and Set.of(other.columns + other.included).has_all(Set.of(index.columns + index.included))
+      )
       expect not index.is_unique or remaining.any(other => model.enforces(other, index) == "yes")
     }
   })
@@ -186,6 +189,7 @@ test "the random sessions reach every kind of answer" {
     "path=no:table",
     "path=no:columns",
     "path=no:direction",
+    "path=no:include",
     "path=no:predicate",
     "unique=yes",
     "unique=no:table",
@@ -427,5 +431,77 @@ test "example: numbers and word counts are checked" with scenarios {
       stdout: "error limit\nerror missing\nerror malformed\nok\nerror missing\nerror malformed\nindexes a\n",
       stderr: "line 1: limit\nline 2: missing\nline 3: malformed\nline 5: missing\nline 6: malformed\n",
     },
+  )
+}
+
+// The examples that came with the ticket for partial and covering indexes.
+
+test "example: a covering index is only served by one that holds its columns" with scenarios {
+  expect_output(
+    """
+      index a t x include z,y
+      index b t x,y
+      index c t x,y include z
+      index d t x,y:desc include w
+      index e t x where n = 1
+      covers b a
+      covers c a
+      covers a b
+      covers b d
+      covers e a
+      drop c a
+      plan
+      drop a b e
+      list
+
+      """,
+    """
+      ok
+      ok
+      ok
+      ok
+      ok
+      path=no:include unique=none
+      path=yes unique=none
+      path=no:columns unique=none
+      path=no:direction unique=none
+      path=no:include unique=none
+      unsafe a path
+      remove a path=c
+      remove b path=c
+      remove e path=c
+      kept 2 removed 3
+      dropped 3
+      indexes c d
+
+      """,
+  )
+}
+
+test "example: included columns play no part in uniqueness" with scenarios {
+  expect_output(
+    """
+      index u t a include b unique
+      index v t a,b unique
+      covers v u
+      covers u v
+      check u
+      index w t a include c unique pinned
+      covers w u
+      plan
+
+      """,
+    """
+      ok
+      ok
+      path=yes unique=no:columns
+      path=no:columns unique=yes
+      unsafe u unique
+      ok
+      path=no:include unique=yes
+      remove u path=v unique=w
+      kept 2 removed 1
+
+      """,
   )
 }

@@ -7,6 +7,7 @@ pub data Index {
   table: Text,
   columns: List<Text> = [],
   descending: List<Bool> = [],
+  included: List<Text> = [],
   is_unique: Bool = false,
   is_pinned: Bool = false,
   conditions: List<Condition> = [],
@@ -65,6 +66,7 @@ pub fn serves(a: Index, b: Index) -> Str {
     return "no:direction"
   }
 
+  if not b.included.all(column => (a.columns + a.included).has(column)) { return "no:include" }
   if implies(b.conditions, a.conditions) { "yes" } else { "no:predicate" }
 }
 
@@ -171,6 +173,15 @@ fn Line.index(edit self) -> Index {
     index.descending.push(item.ends_with(":desc"))
   }
 
+  if @skips("include") {
+    items = @word()
+    for item in items.split(',') {
+      column = @as_name(item)
+      demand(not (index.columns + index.included).has(column), "malformed")
+      index.included.push(column)
+    }
+  }
+
   index.is_unique = @skips("unique")
   index.is_pinned = @skips("pinned")
   if @skips("where") {
@@ -188,6 +199,7 @@ fn Model.named(self, name: Str) -> Index {
 
 fn Model.add(edit self, index: Index) {
   demand(index.columns.size <= 32 and index.conditions.size <= 32, "limit")
+  demand(index.included.size <= 64, "limit")
   demand(@indexes.count(other => other.table == index.table) < 1000, "limit")
   demand(@indexes.all(other => other.name != index.name), "duplicate")
   demand(

@@ -72,6 +72,7 @@ fn parse_index(edit words: Words) -> Index {
   name = words.name()
   table = words.name()
   keys = parse_keys(words.next())
+  included = if words.accept("include") { parse_included(words.next(), keys) } else { Set<Text>() }
   is_unique = words.accept("unique")
   is_pinned = words.accept("pinned")
   var tests = List<(Str, Test?)>()
@@ -83,7 +84,7 @@ fn parse_index(edit words: Words) -> Index {
   words.end()
   conditions =
     tests.map(((column, test)) => Condition { column, test: test else fail Problem.limit })
-  Index { name, table, keys, is_unique, is_pinned, predicate: Predicate(conditions) }
+  Index { name, table, keys, included, is_unique, is_pinned, predicate: Predicate(conditions) }
 }
 
 fn parse_keys(word: Str) -> List<Key> {
@@ -101,6 +102,16 @@ fn parse_keys(word: Str) -> List<Key> {
 
   if problems.repeats_a_column(keys) { fail Problem.malformed }
   keys
+}
+
+fn parse_included(word: Str, keys: [Key]) -> Set<Text> {
+  var included = Set<Text>()
+  for item in word.split(',') {
+    if not included.add(as_name(item)) { fail Problem.malformed }
+  }
+
+  if keys.any(key => included.has(key.column)) { fail Problem.malformed }
+  included
 }
 
 // Returns none if the test is well formed, but its number has too many digits.

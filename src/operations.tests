@@ -1,4 +1,4 @@
-import ./samples { above, plain, unique_on }
+import ./samples { above, including, plain, unique_on }
 
 test "an index is read with each of its parts" {
   expect parse("index a t x") == Operation.add(plain("a", "x"))
@@ -38,6 +38,20 @@ test "an unknown operation, or a word that's surplus or has the wrong form, is m
 test "malformed keys" {
   keys = each(",", "x,", ",x", "x,,y", "x:", ":asc", "x:ASC", "x:asc:asc", "x,x:desc")
   expect parse("index a t {keys} where") fails :malformed
+}
+
+test "included columns come straight after the keys, in any order" {
+  expect parse("index a t x include {each("y,z", "z,y")} unique")
+    == Operation.add(including("y z", unique_on("a", "x")))
+  expect parse("index a t include include unique")
+    == Operation.add(including("unique", plain("a", "include")))
+  expect parse("index a t x include") fails :missing
+  expect parse("index a t x {each("unique", "pinned", "include z")} include y") fails :malformed
+}
+
+test "malformed included columns" {
+  columns = each(",", "y,", ",y", "y,,z", "y,z,y", "y,x", "y:asc", "y:desc", "1", "(y)")
+  expect parse("index a t x:desc include {columns} where") fails :malformed
 }
 
 test "an index's parts come once each, and in order" {

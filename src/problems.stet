@@ -7,6 +7,7 @@ pub type Problem = missing | malformed | limit | duplicate | contradiction | unk
 
 const max_name_size = 128
 const max_keys = 32
+const max_included = 64
 const max_conditions = 32
 pub const max_digits = 18
 pub const max_indexes_per_table = 1000
@@ -30,6 +31,8 @@ pub spec fn is_well_formed(index: Index) -> Bool {
     and index.keys.size > 0
     and index.keys.all_distinct(key => key.column)
     and (every key in index.keys { has_name_form(key.column) })
+    and (every key in index.keys { not index.included.has(key.column) })
+    and (every column in index.included { has_name_form(column) })
     and every condition in index.predicate.conditions { has_name_form(condition.column) }
 }
 
@@ -37,8 +40,10 @@ pub spec fn is_within_limits(index: Index) -> Bool {
   index.name.size <= 128
     and index.table.size <= 128
     and index.keys.size <= 32
+    and index.included.size <= 64
     and index.predicate.conditions.size <= 32
     and (every key in index.keys { key.column.size <= 128 })
+    and (every column in index.included { column.size <= 128 })
     and every condition in index.predicate.conditions {
       condition.column.size <= 128
         and if condition.test is :compare(_, n) {
@@ -88,15 +93,18 @@ pub fn in_index(index: Index) -> Problem? {
     }
 
   if index.keys.is_empty() or repeats_a_column(index.keys) { return :malformed }
+  if index.keys.any(key => index.included.has(key.column)) { return :malformed }
 
   conditions = index.predicate.conditions
   var names: List<Str> = index.keys.map(key => key.column[..])
   names.push(index.name)
   names.push(index.table)
+  for column in index.included { names.push(column) }
   for condition in conditions { names.push(condition.column) }
   if in_names(names) is some(problem) { return problem }
 
   is_too_large = index.keys.size > max_keys
+    or index.included.size > max_included
     or conditions.size > max_conditions
     or conditions.any(
       condition => condition.test is :compare(_, n) and not (-max_bound <= n <= max_bound)

@@ -24,3 +24,8 @@ pub fn above(bound: Int, take index: Index) -> Index {
     predicate: Predicate([Condition { column: "n", test: :compare(:above, bound) }]),
   }
 }
+
+// The same index, with included columns that are written as in "y z".
+pub fn including(columns: Str, take index: Index) -> Index {
+  Index { ..index, included: Set.of(columns.words().map(word => "{word}")) }
+}

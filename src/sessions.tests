@@ -16,6 +16,10 @@ fn index_line(edit rng: Rng) -> Text {
   columns = pick(edit rng, ["x", "x", "x y", "x y", "x y z", "y", "y x"])
   keys = columns.words().map(column => column + pick(edit rng, ["", "", ":asc", ":desc"]))
   var line = "index {name(edit rng)} {pick(edit rng, ["t", "t", "t", "u"])} {keys.join(",")}"
+  if rng.below(4) == 0 {
+    line += " include {pick(edit rng, ["y", "z", "z", "w", "z,w", "w,z"])}"
+  }
+
   if rng.below(2) == 0 { line += " unique" }
   if rng.below(9) == 0 { line += " pinned" }
   for at in 0..rng.below(3) {
