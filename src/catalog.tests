@@ -1,6 +1,6 @@
 import ./indexes { Key }
-import ./predicates { Condition, Predicate, Test }
-import ./samples { above, including, plain, unique_on }
+import ./predicates { Condition, Predicate, Test, Value }
+import ./samples { above, booleans, including, numbers, plain, texts, unique_on }
 
 fn catalog_of(all: [Index]) -> Catalog {
   var catalog = Catalog()
@@ -72,6 +72,35 @@ test "each limit can be reached, but not passed" {
   expect problem_adding(above(999_999_999_999_999_999 + excess, good)) == expected
   expect problem_adding(above(-999_999_999_999_999_999 - excess, good)) == expected
   expect covers(Catalog(), "a", name) == :failed(expected else :unknown)
+}
+
+fn problem_with_list(values: List<Value>, index: Index) -> Problem? {
+  test = each(Test.one_of(values), Test.none_of(values))
+  problem_adding(with_conditions([Condition { column: "n", test }], index))
+}
+
+test "a list that the driver couldn't read is malformed, even on an index that's past a limit" {
+  values = each(
+    numbers([]),
+    numbers([1]) + texts(["1"]),
+    booleans([true]) + numbers([Int.max_value()]),
+    texts(["a", "a\tb"]),
+    texts(["\n"]),
+    texts(["{Char(u8(127))}"]),
+  )
+  expect problem_with_list(values, plain("a".repeat(each(1, 129)), "x")) == :malformed
+}
+
+test "each limit on a list and its values can be reached, but not passed" {
+  excess = each(0, 1)
+  values = each(
+    numbers(List.filled(32 + excess, 7)),
+    numbers([0, 999_999_999_999_999_999 + excess]),
+    numbers([-999_999_999_999_999_999 - excess]),
+    texts(["", "é".repeat(64) + "'".repeat(excess)]),
+  )
+  expected: Problem? = if excess == 0 { none } else { :limit }
+  expect problem_with_list(values, plain("a", "x")) == expected
 }
 
 test "a table holds 1,000 indexes" {

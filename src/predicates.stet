@@ -10,14 +10,40 @@ pub table Operator | symbol: Str {
   at_least         | ">="
 }
 
-pub type Test = compare(Operator, Int) | is_null | is_not_null
+pub type Value = number(Int) | boolean(Bool) | text(Text)
+
+// `= v` and `<> v` mean the same as `in (v)` and `not in (v)`, so they need no cases of their own.
+pub type Test =
+  | compare(Operator, Int)
+  | one_of(List<Value>)
+  | none_of(List<Value>)
+  | is_null
+  | is_not_null
+
 pub data Condition { column: Text, test: Test }
 
-// A cell is null or an integer of any size. A column that a row leaves out is null.
-pub spec type Cell = null | number(Int)
+// A cell's integer or text has any size. A column that a row leaves out is null.
+pub spec type Cell = null | number(Int) | boolean(Bool) | text([u8])
 pub spec data Row { cells: SpecMap<Text, Cell> }
 
 pub spec fn Row.cell(self, column: Text) -> Cell { @cells.get(column) else :null }
+
+spec fn is_equal_to(cell: Cell, value: Value) -> Bool {
+  match value {
+    :number(other) => cell is :number(n) and n == other
+    :boolean(other) => cell is :boolean(flag) and flag == other
+    :text(other) => cell is :text(bytes) and bytes == other.bytes
+  }
+}
+
+// A cell of another kind is neither equal nor unequal to the value.
+spec fn is_unequal_to(cell: Cell, value: Value) -> Bool {
+  match value {
+    :number(other) => cell is :number(n) and n != other
+    :boolean(other) => cell is :boolean(flag) and flag != other
+    :text(other) => cell is :text(bytes) and bytes != other.bytes
+  }
+}
 
 pub spec fn passes(cell: Cell, test: Test) -> Bool {
   match test {
@@ -28,6 +54,8 @@ pub spec fn passes(cell: Cell, test: Test) -> Bool {
     :compare(:at_most, bound) => cell is :number(n) and n <= bound
     :compare(:above, bound) => cell is :number(n) and n > bound
     :compare(:at_least, bound) => cell is :number(n) and n >= bound
+    :one_of(values) => any value in values { is_equal_to(cell, value) }
+    :none_of(values) => cell is not :null and every value in values { is_unequal_to(cell, value) }
   }
 }
 
@@ -45,16 +73,31 @@ pub spec fn entails(first: Predicate, second: Predicate) -> Bool {
   }
 }
 
-// What one or more tests allow in a column. Bounds are inclusive, and none means unbounded. They're
-// wider than an Int because `> n` starts at n + 1.
-type Range = nothing | null | numbers(low: i128?, high: i128?)
+// What one or more tests allow in a column.
+type Range = nothing | null | not_null | only(Set<Value>) | numbers(Span) | texts_except(Set<Text>)
+
+// The integers from low to high, apart from the holes. Bounds are inclusive, and none means
+// unbounded. They're wider than an Int because `> n` starts at n + 1.
+type Span { low: i128? = none, high: i128? = none, holes: Set<Int> = Set() }
+  // No bound is on a hole, so `n >= 0 and n <> 0` has the same bounds as `n > 0`.
+  claim every hole in @holes { @low != i128(hole) and @high != i128(hole) }
+
+spec fn is_between(n: Int, low: i128?, high: i128?, holes: Set<Int>) -> Bool {
+  (if low is some(a) { a <= n })
+    and (if high is some(b) { n <= b })
+    and every hole in holes { hole != n }
+}
+
+spec fn Span.admits(self, n: Int) -> Bool { is_between(n, @low, @high, @holes) }
 
 spec fn admits(range: Range, cell: Cell) -> Bool {
   match range {
     :nothing => false
     :null => cell is :null
-    :numbers(low, high) =>
-      cell is :number(n) and (if low is some(a) { a <= n }) and (if high is some(b) { n <= b })
+    :not_null => cell is not :null
+    :only(values) => any value in values { is_equal_to(cell, value) }
+    :numbers(span) => cell is :number(n) and span.admits(n)
+    :texts_except(texts) => cell is :text(bytes) and every text in texts { text.bytes != bytes }
   }
 }
 
@@ -63,27 +106,56 @@ fn range_of(test: Test) -> Range {
 
   match test {
     :is_null => :null
-    :is_not_null => :numbers(none, none)
-    :compare(:equal, bound) => :numbers(i128(bound), i128(bound))
-    :compare(:below, bound) => :numbers(none, i128(bound) - 1)
-    :compare(:at_most, bound) => :numbers(none, i128(bound))
-    :compare(:above, bound) => :numbers(i128(bound) + 1, none)
-    :compare(:at_least, bound) => :numbers(i128(bound), none)
+    :is_not_null => :not_null
+    :compare(:equal, bound) => :numbers(Span { low: i128(bound), high: i128(bound) })
+    :compare(:below, bound) => :numbers(Span { high: i128(bound) - 1 })
+    :compare(:at_most, bound) => :numbers(Span { high: i128(bound) })
+    :compare(:above, bound) => :numbers(Span { low: i128(bound) + 1 })
+    :compare(:at_least, bound) => :numbers(Span { low: i128(bound) })
+    :one_of(values) => :only(Set.of(values))
+    :none_of(values) => {
+      var range = Range.not_null
+      for value in values { range = range.intersection(other_than(value)) }
+      range
+    }
   }
 }
 
-fn Range.intersection(self, other: Range) -> Range {
+fn other_than(value: Value) -> Range {
+  claim every cell: Cell { admits(result, cell) == is_unequal_to(cell, value) }
+
+  match value {
+    :number(n) => :numbers(Span { holes: Set.of([n]) })
+    :boolean(flag) => :only(Set.of([Value.boolean(not flag)]))
+    :text(text) => :texts_except(Set.of([text]))
+  }
+}
+
+// It takes self so as not to copy what's excluded so far, since a line may have any length.
+fn Range.intersection(take self, take other: Range) -> Range {
   claim every cell: Cell {
-    admits(result, cell) == (admits(self, cell) and admits(other, cell))
+    admits(result, cell) == (admits(old self, cell) and admits(old other, cell))
   }
 
-  match (self, other) {
+  match take (self, other) {
     (:null, :null) => :null
-    (:numbers(low, high), :numbers(other_low, other_high)) => :numbers(
-      if low is some(a) and other_low is some(b) { max(a, b) } else { low else other_low },
-      if high is some(a) and other_high is some(b) { min(a, b) } else { high else other_high },
-    )
+    (:null, _) | (_, :null) => :nothing
+    (:not_null, range) | (range, :not_null) => range
+    (:only(values), range) | (range, :only(values)) =>
+      :only(values.filter(value => range.has(value)))
+    (:numbers(span), :numbers(other_span)) => :numbers(span.intersection(other_span))
+    (:texts_except(texts), :texts_except(more)) => :texts_except(texts.union(more))
     else => :nothing
+  }
+}
+
+fn Range.has(self, value: Value) -> Bool {
+  match self {
+    :nothing | :null => false
+    :not_null => true
+    :only(values) => values.has(value)
+    :numbers(span) => value is :number(n) and span.has(n)
+    :texts_except(texts) => value is :text(text) and not texts.has(text)
   }
 }
 
@@ -93,7 +165,12 @@ fn Range.is_empty(self) -> Bool {
     every cell: Cell { not admits(self, cell) }
   }
 
-  self is :nothing or (self is :numbers(some(low), some(high)) and low > high)
+  match self {
+    :nothing => true
+    :null | :not_null | :texts_except(_) => false
+    :only(values) => values.is_empty()
+    :numbers(span) => span.low is some(low) and span.high is some(high) and low > high
+  }
 }
 
 // The answer is only exact for a range that isn't empty.
@@ -105,12 +182,65 @@ fn Range.is_within(self, other: Range) -> Bool {
   }
 
   match (self, other) {
-    (:null, :null) => true
-    (:numbers(low, high), :numbers(other_low, other_high)) => (other_low is none
-        or (low is some(a) and other_low is some(b) and b <= a))
-      and (other_high is none or (high is some(c) and other_high is some(d) and c <= d))
+    (:null, _) => other is :null
+    (_, :not_null) => true
+    (:only(values), _) => values.all(value => other.has(value))
+    (:numbers(span), :numbers(other_span)) => span.is_within(other_span)
+    (:numbers(span), :only(values)) => span.is_among(values)
+    (:texts_except(texts), :texts_except(other_texts)) => texts.has_all(other_texts)
     else => false
   }
+}
+
+fn Span.intersection(take self, other: Span) -> Span {
+  var low = if @low is some(a) and other.low is some(b) {
+    some(max(a, b))
+  } else {
+    @low else other.low
+  }
+
+  var high = if @high is some(a) and other.high is some(b) {
+    some(min(a, b))
+  } else {
+    @high else other.high
+  }
+
+  holes = (take @holes).union(other.holes)
+  if low is some(bound) { low = up_from(bound, holes) }
+  if high is some(bound) { high = down_from(bound, holes) }
+  Span { low, high, holes }
+}
+
+// These two return the nearest integer that isn't a hole, which may be the start itself.
+fn up_from(start: i128, holes: Set<Int>) -> i128 {
+  var bound = start
+  while Int.of(bound) is some(n) and holes.has(n) { bound += 1 }
+  bound
+}
+
+fn down_from(start: i128, holes: Set<Int>) -> i128 {
+  var bound = start
+  while Int.of(bound) is some(n) and holes.has(n) { bound -= 1 }
+  bound
+}
+
+fn Span.has(self, n: Int) -> Bool { (@low else n) <= n <= (@high else n) and not @holes.has(n) }
+
+fn Span.is_within(self, other: Span) -> Bool {
+  (other.low is none or (@low is some(a) and other.low is some(b) and b <= a))
+    and (other.high is none or (@high is some(c) and other.high is some(d) and c <= d))
+    and not other.holes.any(hole => @has(hole))
+}
+
+// However wide the span is, each step but the last uses up a hole or a value.
+fn Span.is_among(self, values: Set<Value>) -> Bool {
+  (some(low), some(high)) = (@low, @high) else return false
+  (some(first), some(last)) = (Int.of(low), Int.of(high)) else return false
+  for n in first..=last {
+    if not (values.has(:number(n)) or @holes.has(n)) { return false }
+  }
+
+  true
 }
 
 // A list of conditions that must all hold. What they allow in each column is worked out once, since
@@ -131,10 +261,10 @@ pub fn Predicate.new(take conditions: List<Condition> = []) -> Predicate {
     invariant summarizes(ranges, conditions[..at])
 
     allowed = range_of(condition.test)
-    ranges[condition.column] = if ranges.get(condition.column) is some(range) {
-      range.intersection(allowed)
+    if edit ranges.get(condition.column) is some(range) {
+      range = replace(edit range, :nothing).intersection(allowed)
     } else {
-      allowed
+      ranges[condition.column] = allowed
     }
   }
 

@@ -1,7 +1,7 @@
 // Short ways to write indexes in tests.
 
 import ./indexes { Index, Key }
-import ./predicates { Condition, Predicate }
+import ./predicates { Condition, Predicate, Value }
 
 // An index on table t. Its keys are written as in "x -y", where y is descending.
 pub fn plain(name: Str, keys: Str) -> Index {
@@ -29,3 +29,7 @@ pub fn above(bound: Int, take index: Index) -> Index {
 pub fn including(columns: Str, take index: Index) -> Index {
   Index { ..index, included: Set.of(columns.words().map(word => "{word}")) }
 }
+
+pub fn numbers(all: [Int]) -> List<Value> { all.map(n => Value.number(n)) }
+pub fn booleans(all: [Bool]) -> List<Value> { all.map(flag => Value.boolean(flag)) }
+pub fn texts(all: [Str]) -> List<Value> { all.map(text => Value.text(text)) }

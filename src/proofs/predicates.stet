@@ -9,14 +9,34 @@ spec fn fits(row: Row, ranges: Map<Text, Range>) -> Bool {
   every column, range in ranges { admits(range, row.cell(column)) }
 }
 
+spec fn cell_of(value: Value) -> Cell {
+  match value {
+    :number(n) => :number(n)
+    :boolean(flag) => :boolean(flag)
+    :text(text) => :text(text.bytes)
+  }
+}
+
 // A cell that's in the range, if any is.
 spec fn sample(range: Range) -> Cell {
   match range {
-    :numbers(some(low), _) => :number(low)
-    :numbers(none, some(high)) => :number(high)
-    :numbers(none, none) => :number(0)
-    else => :null
+    :nothing | :null => :null
+    :not_null => :number(0)
+    :only(values) => if values.keys().first() is some(value) { cell_of(value) } else { :null }
+    :numbers(span) => :number(low_end(span, 0))
+    :texts_except(_) => :text(repeated_byte('a', 1 << 57))
   }
+}
+
+// The span's least integer. If it has none, one of them that's below the limit and below every Int.
+spec fn low_end(span: Span, limit: Int) -> Int {
+  if span.low is some(low) { return low }
+  min(min(limit, Int.min_value()), span.high else 0) - 1
+}
+
+spec fn high_end(span: Span, limit: Int) -> Int {
+  if span.high is some(high) { return high }
+  max(max(limit, Int.max_value()), span.low else 0) + 1
 }
 
 // A row with a sample of its range in each of these columns.
@@ -33,17 +53,23 @@ spec fn sample_row(ranges: Map<Text, Range>, columns: [Text]) -> Row {
 // A cell that's allowed but isn't in the range that's needed, if any is. None allows every cell.
 spec fn escape(allowed: Range?, needed: Range) -> Cell {
   range = allowed else return if needed is :null { :number(0) } else { :null }
-  match (range, needed) {
-    (:numbers(low, high), :numbers(needed_low, needed_high)) => {
-      if needed_low is some(floor) and (if low is some(a) { a < floor }) {
-        if high is some(b) and b < floor { return :number(b) }
-        return :number(floor - 1)
-      }
+  candidates(range, needed).first_where(cell => admits(range, cell) and not admits(needed, cell))
+    else :null
+}
 
-      ceiling = needed_high else return sample(range)
-      if low is some(a) and a > ceiling { :number(a) } else { :number(ceiling + 1) }
-    }
-    else => sample(range)
+// If a range isn't within another, one of these cells shows it.
+spec fn candidates(range: Range, needed: Range) -> [Cell] {
+  match (range, needed) {
+    (:not_null, _) => [:number(0), :text(repeated_byte('a', 1 << 57))]
+    (:only(values), _) => values.keys().map(value => cell_of(value))
+    (:numbers(span), :numbers(other)) => [
+      Cell.number(low_end(span, other.low else 0)),
+      Cell.number(high_end(span, other.high else 0)),
+    ] + other.holes.keys().map(hole => Cell.number(hole))
+    (:numbers(span), :only(_)) =>
+      range_list(low_end(span, 0), high_end(span, 0) + 1).map(n => Cell.number(n))
+    (:texts_except(_), :texts_except(texts)) => texts.keys().map(text => Cell.text(text.bytes))
+    else => [sample(range)]
   }
 }
 
