@@ -126,6 +126,7 @@ test "P6: the driver agrees with the model when any one word is replaced" with s
     "index n t x,y:desc unique pinned where n >= 1 and m is not null",
     "index n t x where n is null and m = -1",
     "index n t x include y,z unique",
+    "index n t x where n not in ( 1 , 2 ) and m <> true",
     "covers a b",
     "check a b",
     "drop b a",
@@ -134,7 +135,7 @@ test "P6: the driver agrees with the model when any one word is replaced" with s
   )
     .words()
     .map(word => "{word}")
-  others = "a A z 1 -1 + # = == x,x x:ascending x:DESC is not null NULL and where include unique pinned".words()
+  others = "a A z 1 -1 + # = == <> < in true ( ) , (1) x,x x:ascending x:DESC is not null NULL and where include unique pinned".words()
       .map(word => "{word}")
     + ["0".repeat(19), "n".repeat(129), "n".repeat(129) + "!"]
   var input = "index a t x\nindex b t x\nindex all t x,y:desc unique\n"
@@ -501,6 +502,44 @@ test "example: included columns play no part in uniqueness" with scenarios {
       path=no:include unique=yes
       remove u path=v unique=w
       kept 2 removed 1
+
+      """,
+  )
+}
+
+test "example: ranges, exclusions and lists of integers are compared exactly" with scenarios {
+  expect_output(
+    """
+      index a t x where n in (3, 1, 01)
+      index b t x where n >= 1 and n <= 3 and n <> 2
+      index c t y where n > 0
+      index d t y where n not in (0, -1) and n >= -1
+      index e t z where n >= 1 and n <= 999999999999999999
+      index f t z where n in (1, 2, 999999999999999999)
+      covers a b
+      covers b a
+      covers c d
+      covers d c
+      covers f e
+      plan
+
+      """,
+    """
+      ok
+      ok
+      ok
+      ok
+      ok
+      ok
+      path=yes unique=none
+      path=yes unique=none
+      path=yes unique=none
+      path=yes unique=none
+      path=no:predicate unique=none
+      remove b path=a
+      remove d path=c
+      remove f path=e
+      kept 3 removed 3
 
       """,
   )

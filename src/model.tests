@@ -1,6 +1,8 @@
 // A slow, plain model of the driver, written from the spec. It shares no code with the program.
 
-pub data Condition { column: Text, operator: Text, number: Int = 0 }
+// The kind is "integer" or "boolean". A boolean's number is 0 or 1.
+pub data Value { kind: Text, number: Int = 0 }
+pub data Condition { column: Text, operator: Text, values: List<Value> = [] }
 
 pub data Index {
   name: Text,
@@ -21,27 +23,47 @@ pub data Model {
 }
 
 type Failed { code: Text }
-type Row = Map<Text, Int>  // A column that's absent is null.
+type Row = Map<Text, Value>  // A column that's absent is null.
 
 fn satisfies(row: Row, conditions: [Condition]) -> Bool {
   conditions.all(condition => {
-    value = row.get(condition.column) else return condition.operator == "null"
+    cell = row.get(condition.column) else return condition.operator == "null"
+    if condition.values.any(value => value.kind != cell.kind) { return false }
     match condition.operator[..] {
-      "=" => value == condition.number
-      "<" => value < condition.number
-      "<=" => value <= condition.number
-      ">" => value > condition.number
-      ">=" => value >= condition.number
+      "=" | "in" => condition.values.has(cell)
+      "<>" | "not in" => not condition.values.has(cell)
+      "<" => cell.number < condition.values[0].number
+      "<=" => cell.number <= condition.values[0].number
+      ">" => cell.number > condition.values[0].number
+      ">=" => cell.number >= condition.values[0].number
       else => condition.operator == "not null"
     }
   })
 }
 
-// Every row whose values are null, or at or beside a number that the conditions mention.
+// Some values of each kind, and those at or beside one that the conditions mention.
+fn telling_values(conditions: [Condition]) -> List<Value> {
+  var values: List<Value> = [
+    Value { kind: "integer" },
+    Value { kind: "boolean" },
+    Value { kind: "boolean", number: 1 },
+  ]
+  for value in conditions.flat_map(condition => condition.values) {
+    if value.kind == "integer" {
+      for step in -1..=1 {
+        values.push_unique(Value { ..value, number: value.number + step })
+      }
+    }
+  }
+
+  values
+}
+
+// Every row whose values are null or telling.
 fn telling_rows(conditions: [Condition]) -> List<Row> {
   var rows: List<Row> = [Map()]
   for column, group in conditions.group_by(condition => condition.column) {
-    values = Set.of(group.flat_map(each => [each.number - 1, each.number, each.number + 1]))
+    values = telling_values(group)
     for row in copy rows {
       for value in values {
         var longer = copy row
@@ -148,19 +170,41 @@ fn Line.finish(self) {
 
 fn Line.condition(edit self) -> Condition {
   column = @name()
-  operator = @word()
+  operator = if @skips("not") { "not {@word()}" } else { @word() }
   if operator == "is" {
     kind = if @skips("not") { "not {@word()}" } else { @word() }
     demand(kind == "null" or kind == "not null", "malformed")
     return Condition { column, operator: kind }
   }
 
-  demand(["=", "<", "<=", ">", ">="].has(operator), "malformed")
+  if operator == "in" or operator == "not in" {
+    return Condition { column, operator, values: @list() }
+  }
+
+  demand(["=", "<>", "<", "<=", ">", ">="].has(operator), "malformed")
+  value = @as_value(@word())
+  demand(value.kind == "integer" or operator == "=" or operator == "<>", "malformed")
+  Condition { column, operator, values: [value] }
+}
+
+fn Line.list(edit self) -> List<Value> {
   word = @word()
+  demand(word.starts_with("(") and word.ends_with(")"), "malformed")
+  values = pieces(word[1..word.size - 1], [',']).map(item => @as_value(item.trim_chars(blanks)))
+  demand(values.all(value => value.kind == values[0].kind), "malformed")
+  if values.size > 32 { @is_past_limit = true }
+  values
+}
+
+fn Line.as_value(edit self, word: Str) -> Value {
+  if word == "true" or word == "false" {
+    return Value { kind: "boolean", number: Int(word == "true") }
+  }
+
   digits = word.strip_prefix("-") else word
   demand(digits.size > 0 and digits.bytes.all(c => c.is_digit()), "malformed")
   if digits.size > 18 { @is_past_limit = true }
-  Condition { column, operator, number: word.to_int() else 0 }
+  Value { kind: "integer", number: word.to_int() else 0 }
 }
 
 fn Line.index(edit self) -> Index {
@@ -245,11 +289,24 @@ fn Model.answer(edit self, take line: Line) -> Text {
   }
 }
 
+const blanks = ascii_set(" \t")
+
+// Cuts the text at each separator that's outside parentheses.
+fn pieces(text: Str, separators: [Char]) -> List<Text> {
+  var all: List<Text> = [""], is_in_list = false
+  for c in text.chars {
+    if c is '(' | ')' { is_in_list = c == '(' }
+    if separators.has(c) and not is_in_list { all.push("") } else { all[all.size - 1].push_char(c) }
+  }
+
+  all
+}
+
 pub fn run(input: [u8]) -> Model {
   var model = Model {}
-  text = input.utf8_lossy().replace("\r\n", "\n").replace("\t", " ")
+  text = input.utf8_lossy().replace("\r\n", "\n")
   for at, line in text.split('\n').list() {
-    words: List<Text> = line.split(' ').filter(word => word != "").map(word => "{word}")
+    words = pieces(line, [' ', '\t']).filter(word => word != "")
     if words.is_empty() or words[0].starts_with("#") { continue }
     answer = model.answer(Line { words }) catch failure {
       model.stderr += "line {at + 1}: {failure.code}\n"

@@ -1,7 +1,7 @@
 // Reads the driver's lines. Words are judged from the left, so that the first fault met wins.
 
 import ./indexes { Index, Key }
-import ./predicates { Condition, Operator, Predicate, Test }
+import ./predicates { Condition, Operator, Predicate, Test, Value }
 import ./problems { Problem }
 
 pub type Operation =
@@ -13,9 +13,11 @@ pub type Operation =
   | list
 
 const blanks = ascii_set(" \t")
+const value_ends = ascii_set(" \t,)")
 
-// The part of a line that's still to be read.
-type Words { rest: Str }
+// The part of a line that's still to be read. A word that's past a limit is only noted, since the
+// rest of the line may yet be missing a word or be malformed.
+type Words { rest: Str, is_past_limit: Bool = false }
 
 fn Words.peek(self) -> Str? {
   start = @rest.skip(0, blanks)
@@ -32,6 +34,24 @@ fn Words.next(edit self) -> Str {
 // Reads the next word only if it's this keyword.
 fn Words.accept(edit self, keyword: Str) -> Bool { @peek() == keyword and @next() == keyword }
 
+// Reads this mark only if it comes next, with no blank before it.
+fn Words.accept_mark(edit self, mark: Str) -> Bool {
+  @rest = @rest.strip_prefix(mark) else return false
+  true
+}
+
+fn Words.skip_blanks(edit self) { @rest = @rest[@rest.skip(0, blanks)..] }
+
+// A word that may hold blanks is read a piece at a time, between these two calls.
+fn Words.start_word(edit self) {
+  @skip_blanks()
+  if @rest.is_empty() { fail Problem.missing }
+}
+
+fn Words.end_word(self) {
+  if @rest.get(0) is some(byte) and not blanks.has(byte) { fail Problem.malformed }
+}
+
 fn Words.name(edit self) -> Str { as_name(@next()) }
 
 // Reads the rest of the line, as one name or more.
@@ -43,6 +63,7 @@ fn Words.names(edit self) -> List<Text> {
 
 fn Words.end(self) {
   if @peek() is not none { fail Problem.malformed }
+  if @is_past_limit { fail Problem.limit }
 }
 
 fn as_name(word: Str) -> Str {
@@ -75,15 +96,13 @@ fn parse_index(edit words: Words) -> Index {
   included = if words.accept("include") { parse_included(words.next(), keys) } else { Set<Text>() }
   is_unique = words.accept("unique")
   is_pinned = words.accept("pinned")
-  var tests = List<(Str, Test?)>()
-  while words.accept(if tests.is_empty() { "where" } else { "and" }) {
-    tests.push((words.name(), parse_test(edit words)))
+  var conditions = List<Condition>()
+  while words.accept(if conditions.is_empty() { "where" } else { "and" }) {
+    conditions.push(Condition { column: words.name(), test: parse_test(edit words) })
   }
 
-  // A number with too many digits is only reported once the whole line is known to be well formed.
+  // A list that's too long has to be refused first, or each later condition would go through it.
   words.end()
-  conditions =
-    tests.map(((column, test)) => Condition { column, test: test else fail Problem.limit })
   Index { name, table, keys, included, is_unique, is_pinned, predicate: Predicate(conditions) }
 }
 
@@ -114,22 +133,67 @@ fn parse_included(word: Str, keys: [Key]) -> Set<Text> {
   included
 }
 
-// Returns none if the test is well formed, but its number has too many digits.
-fn parse_test(edit words: Words) -> Test? {
+fn parse_test(edit words: Words) -> Test {
   if words.accept("is") {
     is_negated = words.accept("not")
     if words.next() != "null" { fail Problem.malformed }
     return if is_negated { :is_not_null } else { :is_null }
   }
 
-  symbol = words.next()
-  operator = Operator.all.first_where(each => each.symbol == symbol) else fail Problem.malformed
-  number = words.next()
-  digits = number.trim_prefix("-")
+  match words.next() {
+    "in" => :one_of(parse_list(edit words))
+    "not" => {
+      if words.next() != "in" { fail Problem.malformed }
+      :none_of(parse_list(edit words))
+    }
+    "<>" => :none_of([parse_lone_value(edit words)])
+    symbol => {
+      operator = Operator.all.first_where(each => each.symbol == symbol) else fail Problem.malformed
+      match parse_lone_value(edit words) {
+        :number(n) => :compare(operator, n)
+        value if operator is :equal => :one_of([value])
+        else => fail Problem.malformed
+      }
+    }
+  }
+}
+
+fn parse_list(edit words: Words) -> List<Value> {
+  words.start_word()
+  var values = List<Value>()
+  while words.accept_mark(if values.is_empty() { "(" } else { "," }) {
+    words.skip_blanks()
+    values.push(parse_value(edit words))
+    words.skip_blanks()
+  }
+
+  if not (words.accept_mark(")") and problems.is_list(values)) { fail Problem.malformed }
+  if values.size > problems.max_list_size { words.is_past_limit = true }
+  words.end_word()
+  values
+}
+
+fn parse_lone_value(edit words: Words) -> Value {
+  words.start_word()
+  value = parse_value(edit words)
+  words.end_word()
+  value
+}
+
+fn parse_value(edit words: Words) -> Value {
+  written = words.rest[..words.rest.find_in(value_ends) else words.rest.size]
+  words.rest = words.rest[written.size..]
+  if written is "true" | "false" { return :boolean(written == "true") }
+
+  digits = written.trim_prefix("-")
   if digits.is_empty() or not digits.bytes.all(byte => byte.is_digit()) { fail Problem.malformed }
-  if digits.size > problems.max_digits { return none }
+  if digits.size > problems.max_digits {
+    words.is_past_limit = true
+    return :number(0)  // The line will fail, so only this value's kind matters.
+  }
+
   proof digits_are_bounded(digits)
-  :compare(operator, number.to_int() else panic("18 digits fit in an Int"))
+  :number(written.to_int() else panic("18 digits fit in an Int"))
 }
 
 proof fn digits_are_bounded(digits: [u8]) {

@@ -1,4 +1,4 @@
-import ./samples { above, including, plain, unique_on }
+import ./samples { above, booleans, including, numbers, plain, unique_on }
 
 test "an index is read with each of its parts" {
   expect parse("index a t x") == Operation.add(plain("a", "x"))
@@ -74,6 +74,53 @@ test "digits are counted as written, once the line is known to be well formed" {
   expect parse("index a t x where n > {zeros}1 or") fails :malformed
 }
 
+fn read_test(text: Str) -> Test {
+  some(:add(index)) = parse("index a t x where n {text}") else panic("it's an index")
+  index.predicate.conditions[0].test
+}
+
+test "blanks around a list's values are optional" {
+  list = each("(1,-2,01)", "( 1 , -2 , 01 )", "\t(1,\t-2  ,01\t)\t")
+  expect read_test("in {list}") == :one_of(numbers([1, -2, 1]))
+  expect read_test("not in {list} and m = 1") == :none_of(numbers([1, -2, 1]))
+}
+
+test "a list is missing only if the line ends before it starts" {
+  expect read_test(each("in", "in ", "not", "not in", "<>")) fails :missing
+  expect read_test(each("in (", "in (1", "in (1,", "in (1, ")) fails :malformed
+}
+
+test "malformed lists and values" {
+  list = each(
+    "1",
+    ")",
+    "()",
+    "( )",
+    "(,1)",
+    "(1,)",
+    "(1,,2)",
+    "(1 2)",
+    "((1))",
+    "(1))",
+    "(1)and",
+    "(null)",
+    "(1, true)",
+  )
+  expect read_test("in {list}") fails :malformed
+  expect read_test(
+    each("in(1)", "not (1)", "= (1)", "= 1,", "= 1)", "<> null", "= TRUE", "< true")
+  ) fails :malformed
+}
+
+test "a list's values are counted as written, once the line is known to be well formed" {
+  full = "true,".repeat(31) + "true"
+  expect read_test("in ({full})") == :one_of(booleans(List.filled(32, true)))
+  too_large = each("{full},true", "0".repeat(19))
+  expect read_test("in ({too_large})") fails :limit
+  expect read_test("in ({too_large}) and") fails :missing
+  expect read_test("in ({too_large}, 1, true) and") fails :malformed
+}
+
 // Among these are keywords, and names that differ only in case.
 const spellings: List<Text> = [
   "x", "X", "_", "a.B_9", "is", "null", "and", "where", "unique", "desc",
@@ -81,6 +128,24 @@ const spellings: List<Text> = [
 
 type Name = Int where 0 <= it < 10
 type Bound = Int where -999_999_999_999_999_999 <= it <= 999_999_999_999_999_999
+
+type WrittenValue = number(Bound) | boolean(Bool)
+
+fn text_and_value(value: WrittenValue) -> (Text, Value) {
+  match value {
+    :number(n) => ("{n}", :number(n))
+    :boolean(flag) => ("{flag}", :boolean(flag))
+  }
+}
+
+test "a value that's written out reads back exactly" (written: WrittenValue) {
+  (text, value) = text_and_value(written)
+  expect read_test("= {text}")
+    == if value is :number(n) { Test.compare(:equal, n) } else { Test.one_of([value]) }
+  expect read_test("<> {text}") == :none_of([value])
+  expect read_test("in ({text},{text})") == :one_of([value, value])
+  expect read_test("not in ( {text} ) and m = {text}") == :none_of([value])
+}
 
 type WrittenTest =
   | equal(Bound)

@@ -6,10 +6,26 @@ fn pick(edit rng: Rng, choices: [Str]) -> Text { choices[rng.below(choices.size)
 
 fn name(edit rng: Rng) -> Text { "i{rng.below(9)}" }
 
+const values_by_kind: List<List<Str>> = [["-1", "0", "01", "2"], ["true", "false"]]
+
+fn list(edit rng: Rng, values: [Str]) -> Text {
+  items = List.filled_by(
+    1 + rng.below(3),
+    _ => pick(edit rng, ["", " ", "\t"]) + pick(edit rng, values) + pick(edit rng, ["", "", " "]),
+  )
+  "({items.join(",")})"
+}
+
 fn condition(edit rng: Rng) -> Text {
   column = pick(edit rng, ["n", "n", "x"])
-  if rng.below(4) == 0 { return "{column} is {pick(edit rng, ["null", "not null"])}" }
-  "{column} {pick(edit rng, ["=", "<", "<=", ">", ">="])} {pick(edit rng, ["-1", "0", "01"])}"
+  values = values_by_kind[if rng.below(3) == 0 { 0 } else { rng.below(values_by_kind.size) }]
+  match rng.below(6) {
+    0 => "{column} is {pick(edit rng, ["null", "not null"])}"
+    1 => "{column} {pick(edit rng, ["=", "<>"])} {pick(edit rng, values)}"
+    2 | 3 => "{column} {pick(edit rng, ["in", "not in"])} {list(edit rng, values)}"
+    else =>
+      "{column} {pick(edit rng, ["=", "<", "<=", ">", ">="])} {pick(edit rng, values_by_kind[0])}"
+  }
 }
 
 fn index_line(edit rng: Rng) -> Text {
@@ -22,7 +38,7 @@ fn index_line(edit rng: Rng) -> Text {
 
   if rng.below(2) == 0 { line += " unique" }
   if rng.below(9) == 0 { line += " pinned" }
-  for at in 0..rng.below(3) {
+  for at in 0..[0, 0, 1, 1, 2, 3][rng.below(6)] {
     line += " {if at == 0 { "where" } else { "and" }} {condition(edit rng)}"
   }
 
