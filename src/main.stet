@@ -41,8 +41,7 @@ fn main() -> u8 uses Env.args, Stdin, Console, Stdout.flush, Stderr, Log {
 fn run_session() -> u8 {
   var catalog = Catalog(), exit_code: u8 = 0, lines = streams.LineReader.new(system.no_limit)
   while lines.next(() => io.read_stdin_chunk()) {
-    // Bytes that aren't UTF-8 become a character that's in no valid word.
-    run_line(edit catalog, lines.line().utf8_lossy()) catch problem {
+    run_line(edit catalog, lines.line()) catch problem {
       Console.print("error {problem.name}")
       io.print_error("line {lines.number}: {problem.name}")
       exit_code = 1
@@ -52,7 +51,7 @@ fn run_session() -> u8 {
   exit_code
 }
 
-fn run_line(edit catalog: Catalog, line: Str) {
+fn run_line(edit catalog: Catalog, line: [u8]) {
   spec before = (old catalog).indexes()
 
   // An index is covered once it's accepted, and no later line ends that.

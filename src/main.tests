@@ -47,6 +47,22 @@ test "a stray CR, a form feed, a byte-order mark or a bad byte is part of its wo
   })
 }
 
+test "a text can't hold bad bytes, but may hold the character that often replaces them"
+    with scenarios {
+  bad = each(
+    concat([[0xff]]),
+    concat([[0xc3]]),
+    concat([[0xc0, 0xa7]]),
+    concat([[0xed, 0xa0, 0x80]]),
+  )
+  start = "index a t x where s = '"
+  expect_run(concat([start, bad, "' and\n", start, [0xef, 0xbf, 0xbd], "'\n"]), CommandResult {
+    exit_code: 1,
+    stdout: "error malformed\nok\n",
+    stderr: "line 1: malformed\n",
+  })
+}
+
 test "any argument is a usage error" with scenarios {
   expect_run(
     "list\n",
@@ -127,6 +143,7 @@ test "P6: the driver agrees with the model when any one word is replaced" with s
     "index n t x where n is null and m = -1",
     "index n t x include y,z unique",
     "index n t x where n not in ( 1 , 2 ) and m <> true",
+    "index n t x where n = 'a b' and m in ( 'c' , '' )",
     "covers a b",
     "check a b",
     "drop b a",
@@ -135,7 +152,7 @@ test "P6: the driver agrees with the model when any one word is replaced" with s
   )
     .words()
     .map(word => "{word}")
-  others = "a A z 1 -1 + # = == <> < in true ( ) , (1) x,x x:ascending x:DESC is not null NULL and where include unique pinned".words()
+  others = "a A z 1 -1 + # = == <> < in true ( ) , (1) ' '' x,x x:ascending x:DESC is not null NULL and where include unique pinned".words()
       .map(word => "{word}")
     + ["0".repeat(19), "n".repeat(129), "n".repeat(129) + "!"]
   var input = "index a t x\nindex b t x\nindex all t x,y:desc unique\n"
@@ -543,4 +560,166 @@ test "example: ranges, exclusions and lists of integers are compared exactly" wi
 
       """,
   )
+}
+
+test "example: lists and exclusions of texts" with scenarios {
+  expect_output(
+    """
+      index open orders cust where status = 'open'
+      index live orders cust where status in ('open', 'on hold')
+      index todo orders cust where status not in ('done','void')
+      index sold orders cust where status <> 'void'
+      index void orders cust where status = 'void'
+      index blank orders cust where status is null
+      covers live open
+      covers open live
+      covers live todo
+      covers sold todo
+      covers todo sold
+      covers sold blank
+      plan
+
+      """,
+    """
+      ok
+      ok
+      ok
+      ok
+      ok
+      ok
+      path=yes unique=none
+      path=no:predicate unique=none
+      path=no:predicate unique=none
+      path=yes unique=none
+      path=no:predicate unique=none
+      path=no:predicate unique=none
+      remove open path=sold
+      remove live path=sold
+      remove todo path=sold
+      kept 3 removed 3
+
+      """,
+  )
+}
+
+test "example: one column may be compared with different kinds" with scenarios {
+  expect_output(
+    """
+      index a t x unique where v = false
+      index b t x unique where v <> true
+      index c t x where v in (true, false)
+      index d t x where v is not null
+      index e t x where v <> 1
+      index f t x where v = '2'
+      covers a b
+      covers c d
+      covers d c
+      covers e f
+      covers e c
+      plan
+
+      """,
+    """
+      ok
+      ok
+      ok
+      ok
+      ok
+      ok
+      path=yes unique=yes
+      path=no:predicate unique=none
+      path=yes unique=none
+      path=no:predicate unique=none
+      path=no:predicate unique=none
+      remove b path=a unique=a
+      remove c path=d
+      remove e path=d
+      remove f path=d
+      kept 2 removed 4
+
+      """,
+  )
+}
+
+test "example: a text may hold blanks, quotes and keywords" with scenarios {
+  expect_output(
+    """
+      index a t x where s in ( 'it''s, (a) and #b' ,\t'','é', 'a b' ) and n = 1
+      index b t x where n = 1 and s = 'it''s, (a) and #b'
+      index c t x where s in ('é','') and n = 1
+      index d t x where s = 'a  b' and n = 1
+      index e t x where s = 'A b' and n = 1
+      index include u include include unique where not not in (1) and in in (true)
+      covers include include
+      plan
+
+      """,
+    """
+      ok
+      ok
+      ok
+      ok
+      ok
+      ok
+      path=yes unique=none
+      remove b path=a
+      remove c path=a
+      kept 4 removed 2
+
+      """,
+  )
+}
+
+// Runs these lines as one session, in which at least one fails.
+fn expect_failing_session(lines_and_answers: [(Str, Str)]) {
+  var input = "", expected = CommandResult { exit_code: 1 }
+  for at, (line, answer) in lines_and_answers {
+    input += "{line}\n"
+    expected.stdout += "{answer}\n"
+    if answer.strip_prefix("error ") is some(code) { expected.stderr += "line {at + 1}: {code}\n" }
+  }
+
+  expect_run(input, expected)
+}
+
+test "example: faults in included columns, texts and lists" with scenarios {
+  expect_failing_session([
+    ("index a t x include", "error missing"),
+    ("index a t x where s not", "error missing"),
+    ("index a t x where s in", "error missing"),
+    ("index a t x include y,x", "error malformed"),
+    ("index a t x include y,y where", "error malformed"),
+    ("index a t x include y:asc", "error malformed"),
+    ("index a t x unique include y", "error malformed"),
+    ("index a t x where s = 'open", "error malformed"),
+    ("index a t x where s = open", "error malformed"),
+    ("index a t x where s = 'a\tb'", "error malformed"),
+    ("index a t x where s = 'a'and n = 1", "error malformed"),
+    ("index a t x where s < 'a'", "error malformed"),
+    ("index a t x where s in ()", "error malformed"),
+    ("index a t x where s in (1,)", "error malformed"),
+    ("index a t x where s in (1, 2", "error malformed"),
+    ("index a t x where s in (1, '2')", "error malformed"),
+    ("index a t x where v not in (true, false)", "error contradiction"),
+    ("index a t x where n = 1 and n <> 'a'", "error contradiction"),
+    ("index a t x where n > 0 and n < 3 and n not in (2, 1)", "error contradiction"),
+    ("list", "indexes"),
+  ])
+}
+
+test "example: limits on included columns, texts and lists" with scenarios {
+  columns = List.filled_by(64, i => "c{i}").join(",")
+  numbers = List.filled_by(32, i => "{i}").join(",")
+  letters = "a".repeat(127)
+  expect_failing_session([
+    ("index a t x include {columns}", "ok"),
+    ("index b t x include {columns},c64", "error limit"),
+    ("index c t x where n in ({numbers})", "ok"),
+    ("index d t x where n in ({numbers},0)", "error limit"),
+    ("index e t x where s = '{letters}'''", "ok"),
+    ("index f t x where s = '{letters}é'", "error limit"),
+    ("index a t x where n in (1234567890123456789)", "error limit"),
+    ("index g t x where n in (1234567890123456789, true)", "error malformed"),
+    ("list", "indexes a c e"),
+  ])
 }

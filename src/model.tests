@@ -1,7 +1,7 @@
 // A slow, plain model of the driver, written from the spec. It shares no code with the program.
 
-// The kind is "integer" or "boolean". A boolean's number is 0 or 1.
-pub data Value { kind: Text, number: Int = 0 }
+// The kind is "integer", "boolean" or "text". A boolean's number is 0 or 1.
+pub data Value { kind: Text, number: Int = 0, text: Text = "" }
 pub data Condition { column: Text, operator: Text, values: List<Value> = [] }
 
 pub data Index {
@@ -48,7 +48,10 @@ fn telling_values(conditions: [Condition]) -> List<Value> {
     Value { kind: "boolean" },
     Value { kind: "boolean", number: 1 },
   ]
+  var longest = Value { kind: "text", text: "!" }
   for value in conditions.flat_map(condition => condition.values) {
+    values.push_unique(value)
+    longest.text += value.text
     if value.kind == "integer" {
       for step in -1..=1 {
         values.push_unique(Value { ..value, number: value.number + step })
@@ -56,7 +59,7 @@ fn telling_values(conditions: [Condition]) -> List<Value> {
     }
   }
 
-  values
+  values + [longest]
 }
 
 // Every row whose values are null or telling.
@@ -201,6 +204,15 @@ fn Line.as_value(edit self, word: Str) -> Value {
     return Value { kind: "boolean", number: Int(word == "true") }
   }
 
+  if word.size >= 2 and word.starts_with("'") and word.ends_with("'") {
+    inside = word[1..word.size - 1]
+    demand(not inside.replace("''", "").contains("'"), "malformed")
+    demand(inside.bytes.all(c => c > 31 and c != 127), "malformed")
+    text = inside.replace("''", "'")
+    if text.size > 128 { @is_past_limit = true }
+    return Value { kind: "text", text }
+  }
+
   digits = word.strip_prefix("-") else word
   demand(digits.size > 0 and digits.bytes.all(c => c.is_digit()), "malformed")
   if digits.size > 18 { @is_past_limit = true }
@@ -291,20 +303,35 @@ fn Model.answer(edit self, take line: Line) -> Text {
 
 const blanks = ascii_set(" \t")
 
-// Cuts the text at each separator that's outside parentheses.
+// Cuts the text at each separator that's outside quotes and parentheses.
 fn pieces(text: Str, separators: [Char]) -> List<Text> {
-  var all: List<Text> = [""], is_in_list = false
+  var all: List<Text> = [""], is_in_text = false, is_in_list = false
   for c in text.chars {
-    if c is '(' | ')' { is_in_list = c == '(' }
-    if separators.has(c) and not is_in_list { all.push("") } else { all[all.size - 1].push_char(c) }
+    if c == '\'' { is_in_text = not is_in_text }
+    if c is '(' | ')' and not is_in_text { is_in_list = c == '(' }
+    if separators.has(c) and not is_in_text and not is_in_list {
+      all.push("")
+    } else {
+      all[all.size - 1].push_char(c)
+    }
   }
 
   all
 }
 
+// A byte that isn't part of a character becomes a NUL, which no word may hold.
+fn decoded(input: [u8]) -> Text {
+  var text = ""
+  while text.size < input.size {
+    text.push_char(if input.decode_char(text.size) is some((c, _)) { c } else { Char(u8(0)) })
+  }
+
+  text
+}
+
 pub fn run(input: [u8]) -> Model {
   var model = Model {}
-  text = input.utf8_lossy().replace("\r\n", "\n")
+  text = decoded(input).replace("\r\n", "\n")
   for at, line in text.split('\n').list() {
     words = pieces(line, [' ', '\t']).filter(word => word != "")
     if words.is_empty() or words[0].starts_with("#") { continue }

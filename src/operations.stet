@@ -72,9 +72,11 @@ fn as_name(word: Str) -> Str {
 }
 
 // Returns none for a blank line or a comment.
-pub fn parse(line: Str) -> Operation? {
-  var words = Words { rest: line }
-  if (try words.peek()).starts_with("#") { return none }
+pub fn parse(line: [u8]) -> Operation? {
+  if (try line.get(line.skip(0, blanks))) == '#' { return none }
+
+  // Bad bytes spoil the word that they're in. Replacing them would make different texts equal.
+  var words = Words { rest: line.utf8() else fail Problem.malformed }
   operation: Operation = match words.next() {
     "index" => :add(parse_index(edit words))
     "covers" => :covers(words.name(), words.name())
@@ -181,6 +183,8 @@ fn parse_lone_value(edit words: Words) -> Value {
 }
 
 fn parse_value(edit words: Words) -> Value {
+  if words.accept_mark("'") { return :text(parse_text(edit words)) }
+
   written = words.rest[..words.rest.find_in(value_ends) else words.rest.size]
   words.rest = words.rest[written.size..]
   if written is "true" | "false" { return :boolean(written == "true") }
@@ -194,6 +198,19 @@ fn parse_value(edit words: Words) -> Value {
 
   proof digits_are_bounded(digits)
   :number(written.to_int() else panic("18 digits fit in an Int"))
+}
+
+// Reads the rest of a text, after its opening quote.
+fn parse_text(edit words: Words) -> Text {
+  var text = ""
+  loop {
+    (piece, rest) = words.rest.cut('\'')
+    words.rest = rest else fail Problem.malformed
+    if not problems.is_text(piece) { fail Problem.malformed }
+    text.add(piece)
+    if not words.accept_mark("'") { return text }
+    text.add("'")
+  }
 }
 
 proof fn digits_are_bounded(digits: [u8]) {

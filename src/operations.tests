@@ -1,4 +1,4 @@
-import ./samples { above, booleans, including, numbers, plain, unique_on }
+import ./samples { above, booleans, including, numbers, plain, texts, unique_on }
 
 test "an index is read with each of its parts" {
   expect parse("index a t x") == Operation.add(plain("a", "x"))
@@ -121,6 +121,26 @@ test "a list's values are counted as written, once the line is known to be well 
   expect read_test("in ({too_large}, 1, true) and") fails :malformed
 }
 
+test "only a lone quote ends a text" {
+  expect read_test("in ('','''', '''''a''', ' ) , ( ', '\\', 'true')")
+    == :one_of(texts(["", "'", "''a'", " ) , ( ", "\\", "true"]))
+}
+
+test "malformed texts" {
+  text = each("'", "'a", "'''", "'a''", "a'", "'a'b'", "'a' 'b'", "'a'1", "1'a'", "\"a\"")
+  expect read_test(each("= {text} and", "in ({text}) and")) fails :malformed
+}
+
+test "of the first 256 characters, a text refuses just ASCII's control characters" {
+  code = each(0..256)
+  text = "'{"{Char(u8(code))}".repeat(2)}'"
+  if code < 32 or code == 127 {
+    expect read_test("= {text} and") fails :malformed
+  } else {
+    expect read_test("= {text} and") fails :missing
+  }
+}
+
 // Among these are keywords, and names that differ only in case.
 const spellings: List<Text> = [
   "x", "X", "_", "a.B_9", "is", "null", "and", "where", "unique", "desc",
@@ -129,17 +149,25 @@ const spellings: List<Text> = [
 type Name = Int where 0 <= it < 10
 type Bound = Int where -999_999_999_999_999_999 <= it <= 999_999_999_999_999_999
 
-type WrittenValue = number(Bound) | boolean(Bool)
+type WrittenValue = number(Bound) | boolean(Bool) | text(Text)
 
 fn text_and_value(value: WrittenValue) -> (Text, Value) {
   match value {
     :number(n) => ("{n}", :number(n))
     :boolean(flag) => ("{flag}", :boolean(flag))
+    :text(text) => ("'{text.replace("'", "''")}'", :text(text))
   }
 }
 
-test "a value that's written out reads back exactly" (written: WrittenValue) {
+test "a value that's written out reads back exactly, unless it has a control character" (
+  written: WrittenValue,
+) {
   (text, value) = text_and_value(written)
+  if text.bytes.any(byte => byte < ' ' or byte == 127) {
+    expect read_test("= {text}") fails :malformed
+    return
+  }
+
   expect read_test("= {text}")
     == if value is :number(n) { Test.compare(:equal, n) } else { Test.one_of([value]) }
   expect read_test("<> {text}") == :none_of([value])

@@ -29,13 +29,15 @@ pub spec fn has_name_form(word: [u8]) -> Bool {
     and every c in word { can_start_name(c) or '0' <= c <= '9' or c == '.' }
 }
 
+spec fn has_text_form(text: [u8]) -> Bool {
+  every c in text { c >= ' ' and c != 127 }
+}
+
 spec fn has_list_form(values: [Value]) -> Bool {
   values.size > 0
     and ((every value in values { value is :number(_) })
       or (every value in values { value is :boolean(_) })
-      or every value in values {
-        value is :text(text) and every c in text.bytes { c >= ' ' and c != 127 }
-      })
+      or every value in values { value is :text(text) and has_text_form(text) })
 }
 
 spec fn has_test_form(test: Test) -> Bool {
@@ -96,6 +98,13 @@ pub fn repeats_a_column(keys: [Key]) -> Bool {
   Set.of(keys.map(key => key.column[..])).size < keys.size
 }
 
+// Whether this has the form of a text. It may still be too long.
+pub fn is_text(text: Str) -> Bool {
+  claim result == has_text_form(text)
+
+  text.find_in(control_characters) is none
+}
+
 // Whether these values can make a list. It may still be past a limit.
 pub fn is_list(values: [Value]) -> Bool {
   claim result == has_list_form(values)
@@ -104,7 +113,7 @@ pub fn is_list(values: [Value]) -> Bool {
   values.all(value => match value {
     :number(_) => first is :number(_)
     :boolean(_) => first is :boolean(_)
-    :text(text) => first is :text(_) and text.find_in(control_characters) is none
+    :text(text) => first is :text(_) and is_text(text)
   })
 }
 

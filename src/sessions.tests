@@ -6,7 +6,11 @@ fn pick(edit rng: Rng, choices: [Str]) -> Text { choices[rng.below(choices.size)
 
 fn name(edit rng: Rng) -> Text { "i{rng.below(9)}" }
 
-const values_by_kind: List<List<Str>> = [["-1", "0", "01", "2"], ["true", "false"]]
+const values_by_kind: List<List<Str>> = [
+  ["-1", "0", "01", "2"],
+  ["true", "false"],
+  ["''", "'0'", "'é'", "'a, ''b'' (c'"],
+]
 
 fn list(edit rng: Rng, values: [Str]) -> Text {
   items = List.filled_by(
