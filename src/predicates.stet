@@ -76,19 +76,22 @@ pub spec fn entails(first: Predicate, second: Predicate) -> Bool {
 // What one or more tests allow in a column.
 type Range = nothing | null | not_null | only(Set<Value>) | numbers(Span) | texts_except(Set<Text>)
 
-// The integers from low to high, apart from the holes. Bounds are inclusive, and none means
-// unbounded. They're wider than an Int because `> n` starts at n + 1.
-type Span { low: i128? = none, high: i128? = none, holes: Set<Int> = Set() }
+// These mark an end that has no bound. A plan compares them faster than it would optionals.
+const no_low = i128.min_value()
+const no_high = i128.max_value()
+
+// The integers from low to high, apart from the holes. Bounds are inclusive. They're wider than an
+// Int because `> n` starts at n + 1.
+type Span { low: i128 = no_low, high: i128 = no_high, holes: Set<Int> = Set() }
+  claim @low != no_high and @high != no_low
   // No bound is on a hole, so `n >= 0 and n <> 0` has the same bounds as `n > 0`.
-  claim every hole in @holes { @low != i128(hole) and @high != i128(hole) }
+  claim every hole in @holes { @low != hole and @high != hole }
 
-spec fn is_between(n: Int, low: i128?, high: i128?, holes: Set<Int>) -> Bool {
-  (if low is some(a) { a <= n })
-    and (if high is some(b) { n <= b })
-    and every hole in holes { hole != n }
+spec fn Span.admits(self, n: Int) -> Bool {
+  (@low == no_low or @low <= n)
+    and (@high == no_high or n <= @high)
+    and every hole in @holes { hole != n }
 }
-
-spec fn Span.admits(self, n: Int) -> Bool { is_between(n, @low, @high, @holes) }
 
 spec fn admits(range: Range, cell: Cell) -> Bool {
   match range {
@@ -169,7 +172,7 @@ fn Range.is_empty(self) -> Bool {
     :nothing => true
     :null | :not_null | :texts_except(_) => false
     :only(values) => values.is_empty()
-    :numbers(span) => span.low is some(low) and span.high is some(high) and low > high
+    :numbers(span) => span.low > span.high
   }
 }
 
@@ -182,10 +185,10 @@ fn Range.is_within(self, other: Range) -> Bool {
   }
 
   match (self, other) {
+    (:numbers(span), :numbers(other_span)) => span.is_within(other_span)
     (:null, _) => other is :null
     (_, :not_null) => true
     (:only(values), _) => values.all(value => other.has(value))
-    (:numbers(span), :numbers(other_span)) => span.is_within(other_span)
     (:numbers(span), :only(values)) => span.is_among(values)
     (:texts_except(texts), :texts_except(other_texts)) => texts.has_all(other_texts)
     else => false
@@ -193,21 +196,9 @@ fn Range.is_within(self, other: Range) -> Bool {
 }
 
 fn Span.intersection(take self, other: Span) -> Span {
-  var low = if @low is some(a) and other.low is some(b) {
-    some(max(a, b))
-  } else {
-    @low else other.low
-  }
-
-  var high = if @high is some(a) and other.high is some(b) {
-    some(min(a, b))
-  } else {
-    @high else other.high
-  }
-
   holes = (take @holes).union(other.holes)
-  if low is some(bound) { low = up_from(bound, holes) }
-  if high is some(bound) { high = down_from(bound, holes) }
+  low = up_from(max(@low, other.low), holes)
+  high = down_from(min(@high, other.high), holes)
   Span { low, high, holes }
 }
 
@@ -224,18 +215,17 @@ fn down_from(start: i128, holes: Set<Int>) -> i128 {
   bound
 }
 
-fn Span.has(self, n: Int) -> Bool { (@low else n) <= n <= (@high else n) and not @holes.has(n) }
+fn Span.has(self, n: Int) -> Bool { @low <= n <= @high and not @holes.has(n) }
 
 fn Span.is_within(self, other: Span) -> Bool {
-  (other.low is none or (@low is some(a) and other.low is some(b) and b <= a))
-    and (other.high is none or (@high is some(c) and other.high is some(d) and c <= d))
-    and not other.holes.any(hole => @has(hole))
+  other.low <= @low
+    and @high <= other.high
+    and (other.holes.is_empty() or not other.holes.any(hole => @has(hole)))
 }
 
 // However wide the span is, each step but the last uses up a hole or a value.
 fn Span.is_among(self, values: Set<Value>) -> Bool {
-  (some(low), some(high)) = (@low, @high) else return false
-  (some(first), some(last)) = (Int.of(low), Int.of(high)) else return false
+  (some(first), some(last)) = (Int.of(@low), Int.of(@high)) else return false
   for n in first..=last {
     if not (values.has(:number(n)) or @holes.has(n)) { return false }
   }

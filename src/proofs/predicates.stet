@@ -30,13 +30,13 @@ spec fn sample(range: Range) -> Cell {
 
 // The span's least integer. If it has none, one of them that's below the limit and below every Int.
 spec fn low_end(span: Span, limit: Int) -> Int {
-  if span.low is some(low) { return low }
-  min(min(limit, Int.min_value()), span.high else 0) - 1
+  if span.low != no_low { return span.low }
+  min(min(limit, Int.min_value()), span.high) - 1
 }
 
 spec fn high_end(span: Span, limit: Int) -> Int {
-  if span.high is some(high) { return high }
-  max(max(limit, Int.max_value()), span.low else 0) + 1
+  if span.high != no_high { return span.high }
+  max(max(limit, Int.max_value()), span.low) + 1
 }
 
 // A row with a sample of its range in each of these columns.
@@ -63,8 +63,8 @@ spec fn candidates(range: Range, needed: Range) -> [Cell] {
     (:not_null, _) => [:number(0), :text(repeated_byte('a', 1 << 57))]
     (:only(values), _) => values.keys().map(value => cell_of(value))
     (:numbers(span), :numbers(other)) => [
-      Cell.number(low_end(span, other.low else 0)),
-      Cell.number(high_end(span, other.high else 0)),
+      Cell.number(low_end(span, other.low)),
+      Cell.number(high_end(span, other.high)),
     ] + other.holes.keys().map(hole => Cell.number(hole))
     (:numbers(span), :only(_)) =>
       range_list(low_end(span, 0), high_end(span, 0) + 1).map(n => Cell.number(n))
