@@ -34,6 +34,26 @@ def full_table():
     )
 
 
+def full_lists():
+    # As above, with every list, text and set of included columns as large as it may be too. Here
+    # the first conditions tell the indexes apart. README.md gives the time if only the last do.
+    columns = [f"c{i:0127}" for i in range(96)]
+    texts = ", ".join(f"'{i:0127}'''" for i in range(32))
+    start = f"t {','.join(columns[:32])} include {','.join(columns[32:])} unique where n"
+    end = "".join(f" and {c} {'not ' * (i % 2)}in ({texts})" for i, c in enumerate(columns[:31]))
+    narrow = [f"i{i}" for i in range(999)]
+    expect(
+        "full lists",
+        [f"index {name} {start} = '{name}'{end}" for name in narrow]
+        + [f"index wide {start} <> ''{end}", "covers wide i0", "plan", "check wide"]
+        + [f"drop {' '.join(narrow)}", "list"],
+        ["ok"] * 1000
+        + ["path=yes unique=yes"]
+        + [f"remove {name} path=wide unique=wide" for name in narrow]
+        + ["kept 1 removed 999", "unsafe wide path", "dropped 999", "indexes wide"],
+    )
+
+
 def many_tables():
     tables = range(100_000)
     expect(
@@ -77,7 +97,29 @@ def long_lines():
     )
 
 
+def long_lists():
+    numbers = [str(i) for i in range(200_000)]
+    included = ",".join(f"c{n}" for n in numbers)
+    quotes = "''" * 2_000_000
+    expect(
+        "long lists",
+        [
+            f"index a t x include {included}",
+            "index a t x where n >= 0" + "".join(f" and n <> {n} and s <> '{n}'" for n in numbers),
+            f"index a t x where n in ({','.join(numbers)})" + " and n >= 0" * len(numbers),
+            f"index a t x where s = '{quotes}'",
+            f"index a t x include {included},c0",
+            f"index a t x where n in ({','.join(numbers)},true)",
+            f"index a t x where s = '{quotes}",
+        ],
+        ["error limit"] * 4 + ["error malformed"] * 3,
+        exit_code=1,
+    )
+
+
 full_table()
+full_lists()
 many_tables()
 long_session()
 long_lines()
+long_lists()
