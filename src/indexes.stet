@@ -122,6 +122,18 @@ pub proof fn enforcing_is_transitive(a: Index, b: Index, c: Index) {
   claim if enforces(a, b) and enforces(b, c) { enforces(a, c) }
 }
 
+// A query that b could answer without reading its table can be answered by a in the same way.
+pub spec fn holds_all_of(a: Index, b: Index) -> Bool {
+  every column: Text {
+    if holds(b, column) { holds(a, column) }
+  }
+}
+
+// So wherever an index is proved to be served, as after a drop, it hasn't lost a column either.
+pub proof fn server_holds_every_column(a: Index, b: Index) {
+  claim if serves(a, b) { holds_all_of(a, b) }
+}
+
 // R1: the index doesn't let its table hold both of these rows.
 pub spec fn forbids(index: Index, first: Row, second: Row) -> Bool {
   index.is_unique

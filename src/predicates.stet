@@ -189,7 +189,10 @@ fn Range.is_within(self, other: Range) -> Bool {
     (:null, _) => other is :null
     (_, :not_null) => true
     (:only(values), _) => values.all(value => other.has(value))
-    (:numbers(span), :only(values)) => span.is_among(values)
+    (:numbers(span), :only(values)) => {
+      proof among_is_within(span, values)
+      span.is_among(values)
+    }
     (:texts_except(texts), :texts_except(other_texts)) => texts.has_all(other_texts)
     else => false
   }
@@ -225,6 +228,13 @@ fn Span.is_within(self, other: Span) -> Bool {
 
 // However wide the span is, each step but the last uses up a hole or a value.
 fn Span.is_among(self, values: Set<Value>) -> Bool {
+  claim result
+    == (Int.min_value() <= @low <= Int.max_value()
+      and Int.min_value() <= @high <= Int.max_value()
+      and every n: Int {
+        if @admits(n) { values.has(:number(n)) }
+      })
+
   (some(first), some(last)) = (Int.of(@low), Int.of(@high)) else return false
   for n in first..=last {
     if not (values.has(:number(n)) or @holes.has(n)) { return false }

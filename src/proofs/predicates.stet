@@ -17,6 +17,9 @@ spec fn cell_of(value: Value) -> Cell {
   }
 }
 
+// It's longer than any text that a condition can hold.
+spec fn long_text() -> Cell { :text(repeated_byte('a', 1 << 57)) }
+
 // A cell that's in the range, if any is.
 spec fn sample(range: Range) -> Cell {
   match range {
@@ -24,7 +27,7 @@ spec fn sample(range: Range) -> Cell {
     :not_null => :number(0)
     :only(values) => if values.keys().first() is some(value) { cell_of(value) } else { :null }
     :numbers(span) => :number(low_end(span, 0))
-    :texts_except(_) => :text(repeated_byte('a', 1 << 57))
+    :texts_except(_) => long_text()
   }
 }
 
@@ -53,23 +56,72 @@ spec fn sample_row(ranges: Map<Text, Range>, columns: [Text]) -> Row {
 // A cell that's allowed but isn't in the range that's needed, if any is. None allows every cell.
 spec fn escape(allowed: Range?, needed: Range) -> Cell {
   range = allowed else return if needed is :null { :number(0) } else { :null }
-  candidates(range, needed).first_where(cell => admits(range, cell) and not admits(needed, cell))
-    else :null
+  match (range, needed) {
+    (:not_null, :only(_) | :numbers(_)) => long_text()
+    (:only(values), _) =>
+      cell_of(values.keys().first_where(value => not needed.has(value)) else :number(0))
+    (:numbers(span), :numbers(other)) => {
+      if span.low < other.low { return :number(low_end(span, other.low)) }
+      if span.high > other.high { return :number(high_end(span, other.high)) }
+      :number(other.holes.keys().first_where(hole => span.has(hole)) else 0)
+    }
+    (:numbers(span), :only(values)) => {
+      if span.low < Int.min_value() { return :number(low_end(span, 0)) }
+      if span.high > Int.max_value() { return :number(high_end(span, 0)) }
+      :number(first_unlisted(span, values, span.low))
+    }
+    (:texts_except(texts), :texts_except(others)) =>
+      :text((others.keys().first_where(text => not texts.has(text)) else "").bytes)
+    else => sample(range)
+  }
 }
 
-// If a range isn't within another, one of these cells shows it.
-spec fn candidates(range: Range, needed: Range) -> [Cell] {
+// The span's first integer from the start on that isn't among the values, or else one past its end.
+spec fn first_unlisted(span: Span, values: Set<Value>, start: Int) -> Int {
+  decreases span.high + 1 - start
+  claim result > span.high or is_unlisted(result, span, values)
+  claim every n: Int {
+    if start <= n < result and span.admits(n) { values.has(:number(n)) }
+  }
+
+  if start > span.high or is_unlisted(start, span, values) {
+    start
+  } else {
+    first_unlisted(span, values, start + 1)
+  }
+}
+
+spec fn is_unlisted(n: Int, span: Span, values: Set<Value>) -> Bool {
+  span.admits(n) and not any value in values { is_equal_to(:number(n), value) }
+}
+
+proof fn among_is_within(span: Span, values: Set<Value>) {
+  claim every cell: Cell {
+    if span.is_among(values) and cell is :number(n) and span.admits(n) {
+      any value in values { is_equal_to(cell, value) }
+    }
+  } by {
+    if cell is :number(n) { prove values.has(:number(n)) }
+  }
+}
+
+spec fn is_escape(cell: Cell, range: Range, needed: Range) -> Bool {
+  admits(range, cell) and not admits(needed, cell)
+}
+
+proof fn escape_is_found(range: Range, needed: Range) {
+  require not range.is_empty(), not range.is_within(needed)
+  claim is_escape(escape(range, needed), range, needed)
+
   match (range, needed) {
-    (:not_null, _) => [:number(0), :text(repeated_byte('a', 1 << 57))]
-    (:only(values), _) => values.keys().map(value => cell_of(value))
-    (:numbers(span), :numbers(other)) => [
-      Cell.number(low_end(span, other.low)),
-      Cell.number(high_end(span, other.high)),
-    ] + other.holes.keys().map(hole => Cell.number(hole))
-    (:numbers(span), :only(_)) =>
-      range_list(low_end(span, 0), high_end(span, 0) + 1).map(n => Cell.number(n))
-    (:texts_except(_), :texts_except(texts)) => texts.keys().map(text => Cell.text(text.bytes))
-    else => [sample(range)]
+    (:not_null, _) => { prove is_escape(escape(range, needed), range, needed) }
+    (:only(_), _) => { prove is_escape(escape(range, needed), range, needed) }
+    (:numbers(_), :numbers(_)) => { prove is_escape(escape(range, needed), range, needed) }
+    (:numbers(_), :only(_)) => { prove is_escape(escape(range, needed), range, needed) }
+    (:texts_except(_), :texts_except(_)) => {
+      prove is_escape(escape(range, needed), range, needed)
+    }
+    else => { prove is_escape(escape(range, needed), range, needed) }
   }
 }
 
@@ -80,6 +132,7 @@ proof fn has_counterexample(first: Predicate, second: Predicate, column: Text) {
     and allowed.is_within(second.ranges[column]))
   claim not entails(first, second)
 
+  if first.ranges.get(column) is some(range) { escape_is_found(range, second.ranges[column]) }
   cell = escape(first.ranges.get(column), second.ranges[column])
   prove not admits(second.ranges[column], cell)
   prove if first.ranges.get(column) is some(allowed) { admits(allowed, cell) }
