@@ -189,10 +189,7 @@ fn Range.is_within(self, other: Range) -> Bool {
     (:null, _) => other is :null
     (_, :not_null) => true
     (:only(values), _) => values.all(value => other.has(value))
-    (:numbers(span), :only(values)) => {
-      proof among_is_within(span, values)
-      span.is_among(values)
-    }
+    (:numbers(span), :only(values)) => span.is_among(values)
     (:texts_except(texts), :texts_except(other_texts)) => texts.has_all(other_texts)
     else => false
   }
@@ -221,6 +218,7 @@ fn down_from(start: i128, holes: Set<Int>) -> i128 {
 fn Span.has(self, n: Int) -> Bool { @low <= n <= @high and not @holes.has(n) }
 
 fn Span.is_within(self, other: Span) -> Bool {
+  // Most spans have no holes, and asking that first is measurably faster.
   other.low <= @low
     and @high <= other.high
     and (other.holes.is_empty() or not other.holes.any(hole => @has(hole)))

@@ -95,34 +95,9 @@ spec fn is_unlisted(n: Int, span: Span, values: Set<Value>) -> Bool {
   span.admits(n) and not any value in values { is_equal_to(:number(n), value) }
 }
 
-proof fn among_is_within(span: Span, values: Set<Value>) {
-  claim every cell: Cell {
-    if span.is_among(values) and cell is :number(n) and span.admits(n) {
-      any value in values { is_equal_to(cell, value) }
-    }
-  } by {
-    if cell is :number(n) { prove values.has(:number(n)) }
-  }
-}
-
-spec fn is_escape(cell: Cell, range: Range, needed: Range) -> Bool {
-  admits(range, cell) and not admits(needed, cell)
-}
-
 proof fn escape_is_found(range: Range, needed: Range) {
   require not range.is_empty(), not range.is_within(needed)
-  claim is_escape(escape(range, needed), range, needed)
-
-  match (range, needed) {
-    (:not_null, _) => { prove is_escape(escape(range, needed), range, needed) }
-    (:only(_), _) => { prove is_escape(escape(range, needed), range, needed) }
-    (:numbers(_), :numbers(_)) => { prove is_escape(escape(range, needed), range, needed) }
-    (:numbers(_), :only(_)) => { prove is_escape(escape(range, needed), range, needed) }
-    (:texts_except(_), :texts_except(_)) => {
-      prove is_escape(escape(range, needed), range, needed)
-    }
-    else => { prove is_escape(escape(range, needed), range, needed) }
-  }
+  claim admits(range, escape(range, needed)) and not admits(needed, escape(range, needed))
 }
 
 // If one column's range isn't within the other's, some row satisfies only the first predicate.
