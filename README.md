@@ -16,9 +16,19 @@ exact rules, and NOTES.md the choices made where it's silent.
     remove u2 path=w unique=u1
     kept 2 removed 1
 
+An index may be partial, and may include columns beside its keys:
+
+    index live orders cust include total,due where status in ('open', 'on hold') and active = true
+
+**Collations are ignored.** Texts are equal only byte for byte. If your database takes `'Void'` or
+`'void '` to equal `'void'`, a plan can remove an index that you need: here `status = 'Void'` implies
+`status <> 'void'`, and there it doesn't. So spell each such value the same way in every index.
+
 A plan compares each pair of indexes on a table. A full table of 1,000 small ones takes 0.02 to
 0.2 s. With 32 keys and 32 conditions each it can take 2 s, or 5 s if every name is also as long as
-it may be.
+it may be. Lists cost more if the indexes differ only in their last values: with 32 lists of 32
+each, about 25 s for integers, and 90 s for texts of 128 bytes. With 64 included columns of the
+longest names, those take up to 5 s more.
 
 ## The library
 src/catalog.stet has `add`, `covers`, `plan`, `check`, `drop` and `list`, and src/predicates.stet
@@ -46,7 +56,7 @@ judge. `stet prove --list-claims` lists the claims.
 
 Of the library, for every input:
 - **`implies` (P1)** is true exactly when every row that satisfies the first predicate satisfies the
-  second, with nulls and integers of any size.
+  second, for any mix of conditions, with nulls, booleans, and integers and texts of any size.
 - **`add`** puts the index at the end exactly when it's well formed, is within the limits, has room
   on its table, has a new name and can be satisfied by some row. Otherwise it changes nothing, and
   gives the first error that applies. No catalog ever holds a malformed, oversized or contradictory
@@ -67,6 +77,8 @@ Of the library, for every input:
 - Two catalogs are equal (`==`) exactly when they hold equal indexes in the same order.
 - `covers`, `check` and `drop` fail exactly when a name isn't in the catalog, with the first of
   `malformed`, `limit` and `unknown` that applies.
+- An index that serves another holds all of its key and included columns. So whatever is said here
+  to be served, as after a drop, has lost no column.
 - Serving and enforcing are transitive, and an index that enforces another forbids every pair of
   rows that the other forbids.
 - Each of the seven functions comes to an end. How long it takes isn't proved.
@@ -86,6 +98,7 @@ outside access at all.
 The proofs are about values, and stop short of the text on either side. So P5 is proved of the
 indexes as the driver read them, and these are only tested:
 - That a line is read as it was written, and which error a badly written one gets.
+- That the driver's reader refuses no index that `add` would accept.
 - That the driver makes the call that the line asks for, and prints that call's answer.
 - Line numbers, exit codes and the usage error.
 - **P6**, apart from panics. The driver is compared with a plain model (src/model.tests) on random
