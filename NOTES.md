@@ -1,14 +1,17 @@
 # Notes
 
 ## Open questions about the spec
-None.
+- Should `merge A B` ever remove a B that's pinned, or that's unique with no other index to enforce
+  it? The ticket merges any two that fit, but that would break rules 2 and 3 below, and P5, which it
+  doesn't mention. So for now those merges answer `unsafe B pinned` or `unsafe B unique`, as `drop`
+  would, and change nothing. The ticket's own refusals come first (R11). A pinned A may be widened.
 
 ## Rules that must always hold
-1. A drop never costs me an access path or a covering index: every index that I ever added is served
-   by one that's left and holds all of its key and included columns.
-2. A drop never costs me a uniqueness constraint: every unique index that I ever added is enforced
-   by one that's left.
-3. An index that I pinned is never proposed for removal, and never dropped.
+1. A drop or a merge never costs me an access path or a covering index: every index that I ever
+   added is served by one that's left and holds all of its key and included columns.
+2. A drop or a merge never costs me a uniqueness constraint: every unique index that I ever added is
+   enforced by one that's left.
+3. An index that I pinned is never proposed for removal, and never dropped or merged away.
 4. One predicate is said to imply another exactly when that's so for every row, nulls included,
    whatever conditions they mix.
 5. I can drop a whole plan at once, and then there's nothing more that could go.
@@ -17,6 +20,8 @@ None.
 7. No input crashes the driver, and a bad line doesn't stop the lines after it.
 8. Input that gave no error before there were lists, booleans, texts and included columns gives the
    same answers.
+9. After `merge A B`, A holds every column that either index held, and no other.
+10. A merge that doesn't print `merged` changes nothing.
 
 ## Other rules
 - Only a CR that's directly before an LF is part of a line's end. Any other CR, like a form feed, is
