@@ -4,7 +4,7 @@
 
 import ./indexes {
   Index, Mismatch, enforces, path_mismatch, serves, unique_mismatch, why_not_enforces,
-  why_not_serves,
+  why_not_serves, widened,
 }
 import ./predicates { is_satisfiable }
 import ./problems { Problem, has_name_form, is_well_formed, is_within_limits }
@@ -14,7 +14,7 @@ part proofs/catalog
 // Indexes sit in numbered slots, in catalog order. Since an index only ever stands in for one on
 // its own table, no search has to look beyond that table's slots.
 pub type Catalog {
-  slots: List<Index?> = [],  // A drop leaves an empty slot, so that the others needn't move.
+  slots: List<Index?> = [],  // A removal leaves an empty slot, so that the others needn't move.
   slot_by_name: Map<Text, Size> = Map(),
   slots_by_table: Map<Text, List<Size>> = Map(),
 }
@@ -42,7 +42,7 @@ pub fn Catalog.new() -> Catalog {
 // The catalog as the spec sees it. The claims of the operations are all stated in these terms.
 pub spec fn Catalog.indexes(self) -> [Index] { filled(@slots) }
 
-// Empty slots are only what's left of earlier drops, so they don't count.
+// Empty slots are only what's left of earlier removals, so they don't count.
 Catalog is Equal {
   fn equals(self, other: Self) -> Bool { @in_order() == other.in_order() }
 }
@@ -399,9 +399,35 @@ pub fn drop(take catalog: Catalog, names: [Text]) -> (Catalog, DropOutcome) {
     if catalog.remove(name) { count += 1 }
   }
 
-  // Waiting until most slots are empty keeps the cost of this constant for each index dropped.
-  if catalog.slots.size > 2 * catalog.slot_by_name.size { catalog = compacted(catalog) }
-  (catalog, :dropped(count))
+  (compacted(catalog), :dropped(count))
+}
+
+// A merge is `unfit` if a fails a test of R3 for b, and `unsafe` if they fit but b has to stay.
+pub type MergeOutcome = merged(gained: Size) | unfit(Mismatch) | unsafe(Fault) | failed(Problem)
+
+// Returns the catalog in which the index named a has taken in the one named b (R10), or else the
+// same catalog and why not (R11).
+pub fn merge(take catalog: Catalog, a: Str, b: Str) -> (Catalog, MergeOutcome) {
+  if a == b { return (catalog, :failed(:malformed)) }
+  (some(a_slot), some(b_slot)) = (catalog.slot_by_name.get(a), catalog.slot_by_name.get(b))
+    else return (catalog, :failed(lookup_problem([a, b])))
+
+  // Once it's widened, a can't fail R3's test of included columns.
+  (target, source) = (catalog.index_at(a_slot), catalog.index_at(b_slot))
+  wider = widened(target, source)
+  if path_mismatch(wider, source) is some(test) { return (catalog, :unfit(test)) }
+  if wider.included.size > problems.max_included { return (catalog, :failed(:limit)) }
+
+  // The wider index takes over b's path, but that alone saves neither a pin nor a constraint.
+  if source.is_pinned { return (catalog, :unsafe(:pinned)) }
+  if source.is_unique and catalog.stand_in(:enforce, source, Set.of([b_slot])) is none {
+    return (catalog, :unsafe(:unique))
+  }
+
+  gained = wider.included.size - target.included.size
+  catalog.slots[a_slot] = wider
+  _ = catalog.remove(b)
+  (compacted(catalog), :merged(gained))
 }
 
 // Returns false if there's no such index.
@@ -419,6 +445,9 @@ fn Catalog.remove(edit self, name: Text) -> Bool {
 
 fn compacted(take catalog: Catalog) -> Catalog {
   claim identical(result.indexes(), (old catalog).indexes())
+
+  // Waiting until most slots are empty keeps the cost of this constant for each index removed.
+  if catalog.slots.size <= 2 * catalog.slot_by_name.size { return catalog }
 
   spec slots = catalog.slots
   var compact = Catalog()

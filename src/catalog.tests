@@ -220,3 +220,81 @@ test "catalogs are equal just when they have the same indexes in the same order"
   expect rest != catalog_of([a, Index { ..b, is_pinned: true }])
   expect rest != catalog_of([a, above(0, b)])
 }
+
+test "a merge widens the first index where it stands, and changes nothing else about it" {
+  a = Index { ..above(0, including("p", unique_on("a", "x -y"))), is_pinned: true }
+  b = above(5, including("y p q r", plain("b", "-x")))
+  (c, d) = (plain("c", "x"), plain("d", "z"))
+  catalog = catalog_of(each([b, c, a, d], [c, a, d, b]))
+  expect merge(catalog, "a", "b")
+    == (catalog_of([c, including("p q r", a), d]), MergeOutcome.merged(2))
+}
+
+test "a merge may gain nothing" {
+  a = including("p", plain("a", "x y"))
+  catalog = catalog_of([a, including(each("", "y", "p"), plain("b", "x"))])
+  expect merge(catalog, "a", "b") == (catalog_of([a]), MergeOutcome.merged(0))
+}
+
+// Also checks that the catalog is unchanged.
+fn refusal_of(all: [Index], a: Str = "a", b: Str = "b") -> MergeOutcome {
+  (after, outcome) = merge(catalog_of(all), a, b)
+  expect after == catalog_of(all)
+  outcome
+}
+
+fn columns(count: Size) -> Text { List.filled_by(count, i => "c{i}").join(" ") }
+
+test "a merge is refused for the first reason that applies" {
+  full = including(columns(64), plain("a", "x y"))
+  b = including("q", unique_on("b", "x y"))
+  pinned = Index { ..b, is_pinned: true }
+  expect refusal_of([Index { ..above(0, plain("a", "w")), table: "u" }, pinned]) == :unfit(:table)
+  expect refusal_of([above(0, including("y", plain("a", "x"))), pinned]) == :unfit(:columns)
+  expect refusal_of([above(0, plain("a", "x -y")), pinned]) == :unfit(:direction)
+  expect refusal_of([above(0, full), pinned]) == :unfit(:predicate)
+  expect refusal_of([full, pinned]) == :failed(:limit)
+  expect refusal_of([plain("a", "x y"), pinned]) == :unsafe(:pinned)
+  expect refusal_of([plain("a", "x y"), b]) == :unsafe(:unique)
+}
+
+test "only the columns that a merge gains count toward the limit" {
+  a = including(columns(63), plain("a", "x y"))
+  expect merge(catalog_of([a, including("y c0 p", plain("b", "x"))]), "a", "b").1 == :merged(1)
+  expect refusal_of([a, including("p q", plain("b", "x"))]) == :failed(:limit)
+}
+
+test "a unique index is merged away only if one that stays enforces it" {
+  b = including("q", unique_on("b", "x y"))
+  weaker = each(plain("a", "x y"), unique_on("a", "x y z"))
+  expect refusal_of([weaker, b, above(0, unique_on("c", "x"))]) == :unsafe(:unique)
+  expect merge(catalog_of([weaker, b, unique_on("c", "y")]), "a", "b").1 == :merged(1)
+  expect merge(catalog_of([unique_on("a", "x y"), b]), "a", "b").1 == :merged(1)
+}
+
+test "a merge needs two different names that are known" {
+  all = [plain("a", "x"), plain("b", "x")]
+  long = "n".repeat(129)
+  twice = each("a", "zz", long[..])
+  expect refusal_of(all, twice, twice) == :failed(:malformed)
+  expect refusal_of(all, long, "9b") == :failed(:malformed)
+  expect refusal_of(all, "zz", long) == :failed(:limit)
+  expect refusal_of(all, "a", "zz") == :failed(:unknown)
+  expect refusal_of(all, "zz", "b") == :failed(:unknown)
+}
+
+test "a merge frees the second name, and its place on a full table" {
+  full = catalog_of(List.filled_by(1000, i => plain("i{i}", "x")))
+  (refilled, problem) = add(merge(full, "i1", "i0").0, plain("i0", "y"))
+  expect problem is none and list(refilled) == list(full)[1..] + ["i0"]
+  expect add(refilled, plain("extra", "x")).1 == :limit
+}
+
+test "adding and merging over and over doesn't pile up empty slots" {
+  var catalog = catalog_of([plain("a", "x")])
+  for i in 0..50 {
+    catalog = merge(add(catalog, including("c{i}", plain("b", "x"))).0, "a", "b").0
+    expect catalog == catalog_of([including(columns(i + 1), plain("a", "x"))])
+    expect catalog.slots.size <= 2
+  }
+}

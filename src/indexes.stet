@@ -112,6 +112,12 @@ pub fn unique_mismatch(a: Index, b: Index) -> Mismatch? {
   none
 }
 
+// R10: returns a, with each included column of b that it doesn't hold yet.
+pub fn widened(take a: Index, b: Index) -> Index {
+  a.included.add_all(b.included.filter(column => not a.has_key(column)))
+  a
+}
+
 // Whatever stands in for an index also stands in for all that the index stood in for. This is why a
 // later drop can't undo the safety of an earlier one.
 pub proof fn serving_is_transitive(a: Index, b: Index, c: Index) {

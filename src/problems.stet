@@ -8,7 +8,7 @@ pub type Problem = missing | malformed | limit | duplicate | contradiction | unk
 
 const max_name_size = 128
 const max_keys = 32
-const max_included = 64
+pub const max_included = 64
 const max_conditions = 32
 pub const max_list_size = 32
 const max_text_size = 128
