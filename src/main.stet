@@ -5,7 +5,7 @@ must not panic
 import io
 import streams
 import system { Stdout }
-import ./catalog as library { Answer, Catalog, Fault, Plan, is_covered, keeps_cover }
+import ./catalog as library { Answer, Catalog, Plan, is_covered, keeps_cover }
 import ./operations { Operation }
 import ./problems { Problem }
 
@@ -85,7 +85,7 @@ fn run_line(edit catalog: Catalog, line: [u8]) {
     :plan => print_plan(library.plan(catalog))
     :check(names) => match library.check(catalog, names) {
       :safe => Console.print("safe")
-      :unsafe(name, fault) => print_unsafe(name, fault)
+      :unsafe(name, fault) => print_unsafe(name, fault.name)
       :failed(problem) => fail problem
     }
     :drop(names) => {
@@ -93,7 +93,17 @@ fn run_line(edit catalog: Catalog, line: [u8]) {
       catalog = next
       match outcome {
         :dropped(count) => Console.print("dropped {count}")
-        :unsafe(name, fault) => print_unsafe(name, fault)
+        :unsafe(name, fault) => print_unsafe(name, fault.name)
+        :failed(problem) => fail problem
+      }
+    }
+    :merge(a, b) => {
+      (next, outcome) = library.merge(replace(edit catalog, Catalog()), a, b)
+      catalog = next
+      match outcome {
+        :merged(gained) => Console.print("merged {gained}")
+        :unfit(test) => print_unsafe(b, test.name)
+        :unsafe(fault) => print_unsafe(b, fault.name)
         :failed(problem) => fail problem
       }
     }
@@ -114,7 +124,7 @@ fn print_plan(plan: Plan) {
   Console.print("kept {plan.kept} removed {plan.removals.size}")
 }
 
-fn print_unsafe(name: Str, fault: Fault) { Console.print("unsafe {name} {fault.name}") }
+fn print_unsafe(name: Str, reason: Str) { Console.print("unsafe {name} {reason}") }
 
 fn answer_text(answer: Answer) -> Text {
   match answer {

@@ -89,6 +89,35 @@ test "drop prints how many went, or why none can" with scenarios {
   )
 }
 
+test "merge keeps an index that's pinned, or whose constraint would be lost" with scenarios {
+  expect_output(
+    """
+      index a t x,y
+      index b t x include p pinned
+      index c t x include q unique
+      merge a b
+      merge a c
+      covers a c
+      index d t x unique
+      merge b c
+      list
+
+      """,
+    """
+      ok
+      ok
+      ok
+      unsafe b pinned
+      unsafe c unique
+      path=no:include unique=no:plain
+      ok
+      merged 1
+      indexes a b d
+
+      """,
+  )
+}
+
 test "names that differ only in case are different" with scenarios {
   expect_output(
     """
@@ -113,7 +142,7 @@ test "numbers that differ only in their first or last of 18 digits are different
   )
 }
 
-type LineCount = Int where 0 <= it <= 80
+type LineCount = Int where 0 <= it <= 100
 
 fn expect_as_model(input: [u8]) {
   expected = model.run(input)
@@ -147,6 +176,7 @@ test "P6: the driver agrees with the model when any one word is replaced" with s
     "covers a b",
     "check a b",
     "drop b a",
+    "merge a b",
     "plan",
     "list",
   )
@@ -170,19 +200,20 @@ test "P6: the driver agrees with the model when any one word is replaced" with s
   expect_as_model(input + "list")
 }
 
-// What remains is the driver's word, and only the judging of it is the model's.
+// Which indexes remain is the driver's word. The model says what they hold by now, and judges them.
 test "P5: every index ever accepted is still served and enforced" (seed: u64, lines: LineCount)
     with scenarios {
   input = session(seed, lines) + "list"
-  accepted = model.run(input).accepted
+  modeled = model.run(input)
+  accepted = modeled.accepted
   scenarios.run(main, autostart: false, () => {
     output = run_command("", input).stdout.lines()
     expect output.count(line => line == "ok") == accepted.size
     remaining = output[output.size - 1].words()
       .list()[1..]
       .map(
-        name => accepted.last_where(index => index.name == name)
-          else panic("{name} was never added")
+        name => modeled.indexes.first_where(index => index.name == name)
+          else panic("{name} shouldn't be there")
       )
     for index in accepted {
       expect remaining.any(
@@ -221,9 +252,31 @@ test "the random sessions reach every kind of answer" {
     " unique\n",
     "dropped 1",
     "dropped 2",
+    "merged 0",
+    "merged 1",
+    "merged 2",
+    " table\n",
+    " columns\n",
+    " direction\n",
+    " predicate\n",
   ] {
     expect output.contains(answer)
   }
+}
+
+// These answers read the same as those of check and drop, so each is matched with its line.
+test "the random sessions try to merge away pinned indexes and needed constraints" {
+  var refusals = ""
+  for seed in 0..40 {
+    input = session(u64(seed), 100)
+    lines = input.lines().filter(line => line.words().first() is some(word) and word != "#")
+    output = model.run(input).stdout
+    for at, answer in output.lines().filter(line => not line.starts_with("remove")) {
+      if lines[at].starts_with("merge") { refusals += "{answer}\n" }
+    }
+  }
+
+  expect refusals.contains(" pinned\n") and refusals.contains(" unique\n")
 }
 
 // The examples that came with the spec. The one with an argument is among the tests above.
@@ -721,5 +774,192 @@ test "example: limits on included columns, texts and lists" with scenarios {
     ("index a t x where n in (1234567890123456789)", "error limit"),
     ("index g t x where n in (1234567890123456789, true)", "error malformed"),
     ("list", "indexes a c e"),
+  ])
+}
+
+// The examples that came with the ticket for merging.
+
+test "example: a merged index holds the columns of both, and the second name is free"
+    with scenarios {
+  expect_output(
+    """
+      index a orders cust include total
+      index b orders cust include due
+      plan
+      merge a b
+      list
+      index b orders cust include due,total
+      covers a b
+      covers b a
+      plan
+
+      """,
+    """
+      ok
+      ok
+      kept 2 removed 0
+      merged 1
+      indexes a
+      ok
+      path=yes unique=none
+      path=yes unique=none
+      remove b path=a
+      kept 1 removed 1
+
+      """,
+  )
+}
+
+test "example: a merge gains only the columns that aren't held yet" with scenarios {
+  expect_output(
+    """
+      index a t x,y:desc include p
+      index b t x:desc include y,p,q,r
+      index c t x
+      merge a b
+      merge a c
+      list
+      index d t x,y:desc include p,q,r
+      covers a d
+      covers d a
+
+      """,
+    """
+      ok
+      ok
+      ok
+      merged 2
+      merged 0
+      indexes a
+      ok
+      path=yes unique=none
+      path=yes unique=none
+
+      """,
+  )
+}
+
+test "example: a merged index keeps its place in catalog order" with scenarios {
+  expect_output(
+    """
+      index b t x include q
+      index a t x include p
+      index z u x
+      index c t x include p,q
+      plan
+      merge a b
+      list
+      plan
+
+      """,
+    """
+      ok
+      ok
+      ok
+      ok
+      remove b path=c
+      remove a path=c
+      kept 2 removed 2
+      merged 1
+      indexes a z c
+      remove c path=a
+      kept 2 removed 1
+
+      """,
+  )
+}
+
+test "example: a merge names the first test that the two don't fit" with scenarios {
+  expect_output(
+    """
+      index a t x,y include p where s = 'open'
+      index b u x include q
+      index c t y include q
+      index d t x,y:desc include q
+      index e t x include q
+      merge a b
+      merge a c
+      merge a d
+      merge a e
+      merge e a
+      list
+      covers a e
+
+      """,
+    """
+      ok
+      ok
+      ok
+      ok
+      ok
+      unsafe b table
+      unsafe c columns
+      unsafe d direction
+      unsafe e predicate
+      unsafe a columns
+      indexes a b c d e
+      path=no:include unique=none
+
+      """,
+  )
+}
+
+test "example: a merge keeps the first index's predicate and uniqueness" with scenarios {
+  expect_output(
+    """
+      index a users email unique where s in ('new', 'live')
+      index b users email include name where s = 'live'
+      merge a b
+      index c users email include name unique where s in ('live', 'new')
+      covers a c
+      covers c a
+      plan
+
+      """,
+    """
+      ok
+      ok
+      merged 1
+      ok
+      path=yes unique=yes
+      path=yes unique=yes
+      remove c path=a unique=a
+      kept 1 removed 1
+
+      """,
+  )
+}
+
+test "example: a merge can reach the limit on included columns, but not pass it" with scenarios {
+  columns = List.filled_by(63, i => "c{i}").join(",")
+  expect_failing_session([
+    ("index a t x include {columns}", "ok"),
+    ("index b t x include c62,c63,c64", "ok"),
+    ("index c t x include c62,c63", "ok"),
+    ("index d t y include e,f", "ok"),
+    ("merge a b", "error limit"),
+    ("covers a c", "path=no:include unique=none"),
+    ("merge a d", "unsafe d columns"),
+    ("merge a c", "merged 1"),
+    ("merge a b", "error limit"),
+    ("list", "indexes a b d"),
+  ])
+}
+
+test "example: merge takes exactly two different names" with scenarios {
+  long = "n".repeat(129)
+  expect_failing_session([
+    ("index a t x", "ok"),
+    ("index b t x include y", "ok"),
+    ("merge", "error missing"),
+    ("merge a", "error missing"),
+    ("merge a b c", "error malformed"),
+    ("merge a 9b", "error malformed"),
+    ("merge a a", "error malformed"),
+    ("merge zz zz", "error malformed"),
+    ("merge zz {long}", "error limit"),
+    ("merge a zz", "error unknown"),
+    ("merge zz b", "error unknown"),
+    ("list", "indexes a b"),
   ])
 }

@@ -266,6 +266,21 @@ fn Model.add(edit self, index: Index) {
   @accepted.push(index)
 }
 
+fn Model.merge(edit self, a: Index, b: Index) -> Text {
+  if serves(a, Index { ..b, included: [] }).strip_prefix("no:") is some(reason) {
+    return "unsafe {b.name} {reason}"
+  }
+
+  gained = b.included.filter(column => not (a.columns + a.included).has(column))
+  demand(a.included.size + gained.size <= 64, "limit")
+  wider = Index { ..a, included: a.included + gained }
+  after = Model { indexes: @indexes.map(index => if index.name == a.name { wider } else { index }) }
+  verdict = after.check([b.name])
+  if verdict != "safe" { return verdict }
+  @indexes = after.outside([b.name])
+  "merged {gained.size}"
+}
+
 fn Model.answer(edit self, take line: Line) -> Text {
   operation = line.word()
   match operation[..] {
@@ -278,6 +293,12 @@ fn Model.answer(edit self, take line: Line) -> Text {
       line.finish()
       (a, b) = (@named(names[0]), @named(names[1]))
       "path={serves(a, b)} unique={if b.is_unique { enforces(a, b) } else { "none" }}"
+    }
+    "merge" => {
+      names = [line.name(), line.name()]
+      demand(names[0] != names[1], "malformed")
+      line.finish()
+      @merge(@named(names[0]), @named(names[1]))
     }
     "plan" | "list" => {
       line.finish()

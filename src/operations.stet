@@ -10,6 +10,7 @@ pub type Operation =
   | plan
   | check(List<Text>)
   | drop(List<Text>)
+  | merge(Str, Str)
   | list
 
 const blanks = ascii_set(" \t")
@@ -83,6 +84,7 @@ pub fn parse(line: [u8]) -> Operation? {
     "plan" => :plan
     "check" => :check(words.names())
     "drop" => :drop(words.names())
+    "merge" => :merge(words.name(), words.name())
     "list" => :list
     else => fail Problem.malformed
   }

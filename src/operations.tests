@@ -25,13 +25,14 @@ test "blank lines and comments are skipped" {
 
 test "a line that ends too soon is missing a word" {
   expect parse(each("index", "index a", "index a t ", "covers", "covers a")) fails :missing
+  expect parse(each("merge", "merge a")) fails :missing
   ending = each("", "n", "n <", "n is", "n is not", "n is null and")
   expect parse("index a t x where {ending}") fails :missing
 }
 
 test "an unknown operation, or a word that's surplus or has the wrong form, is malformed" {
   expect parse(
-    each("List", "list #", "list\r", "covers 1", "covers a b c", "index a 1")
+    each("List", "list #", "list\r", "covers 1", "covers a b c", "index a 1", "merge a b c")
   ) fails :malformed
 }
 

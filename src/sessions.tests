@@ -50,11 +50,12 @@ fn index_line(edit rng: Rng) -> Text {
 }
 
 fn any_line(edit rng: Rng) -> Text {
-  match rng.below(12) {
+  match rng.below(15) {
     0 => "covers {name(edit rng)} {name(edit rng)}"
     1 => pick(edit rng, ["plan", "plan", "list"])
     2 | 3 | 4 => "drop {name(edit rng)}"
     5 | 6 => "{pick(edit rng, ["check", "drop"])} {name(edit rng)} {name(edit rng)}"
+    7 | 8 | 9 => "merge {name(edit rng)} {name(edit rng)}"
     else => index_line(edit rng)
   }
 }
