@@ -54,6 +54,47 @@ def full_lists():
     )
 
 
+def full_merges():
+    # A full table of the largest indexes is merged into its first, which gains 64 columns. Only the
+    # last index enforces the others, so each merge searches the whole table.
+    columns = [f"c{i:0127}" for i in range(97)]
+    keys, included = ",".join(columns[:32]), ",".join(columns[32:96])
+    texts = ", ".join(f"'{i:0127}'''" for i in range(32))
+    end = "".join(f" and {c} {'not ' * (i % 2)}in ({texts})" for i, c in enumerate(columns[:31]))
+    first, *narrow, last = [f"i{i:0127}" for i in range(1000)]
+    expect(
+        "full merges",
+        [f"index {first} t {keys} where n <> ''{end}"]
+        + [
+            f"index {name} t {keys} include {included} unique where n = '{name}'{end}"
+            for name in narrow
+        ]
+        + [f"index {last} t {keys} unique where n <> ''{end}"]
+        + [f"merge {first} {name}" for name in narrow + [last]]
+        + [f"index extra t {keys} include {columns[96]} where n <> ''{end}"]
+        + [f"merge {first} extra", "list"],
+        ["ok"] * 1000
+        + ["merged 64"]
+        + ["merged 0"] * 997
+        + [f"unsafe {last} unique", "ok", "error limit", f"indexes {first} {last} extra"],
+        exit_code=1,
+    )
+
+
+def many_merges():
+    tables = range(100_000)
+    expect(
+        "many merges",
+        [f"index a{t} t{t} x include p" for t in tables]
+        + [f"index b{t} t{t} x include q" for t in tables]
+        + [f"merge b{t} a{t}" for t in tables]
+        + ["list"],
+        ["ok"] * (2 * len(tables))
+        + ["merged 1"] * len(tables)
+        + ["indexes " + " ".join(f"b{t}" for t in tables)],
+    )
+
+
 def many_tables():
     tables = range(100_000)
     expect(
@@ -119,6 +160,8 @@ def long_lists():
 
 full_table()
 full_lists()
+full_merges()
+many_merges()
 many_tables()
 long_session()
 long_lines()
