@@ -4,7 +4,8 @@
 
 import ./indexes {
   Index, Mismatch, enforces, path_mismatch, serves, unique_mismatch, why_not_enforces,
-  why_not_serves, widened,
+  why_not_serves, widened, why_unfit, is_widened, is_otherwise_same, gain, holds_just_both,
+  holds_all_of,
 }
 import ./predicates { is_satisfiable }
 import ./problems { Problem, has_name_form, is_well_formed, is_within_limits }
@@ -405,9 +406,84 @@ pub fn drop(take catalog: Catalog, names: [Text]) -> (Catalog, DropOutcome) {
 // A merge is `unfit` if a fails a test of R3 for b, and `unsafe` if they fit but b has to stay.
 pub type MergeOutcome = merged(gained: Size) | unfit(Mismatch) | unsafe(Fault) | failed(Problem)
 
+// R11: the outcome of merging b into a, when they're two of these indexes.
+pub spec fn is_outcome_of_merge(
+  outcome: MergeOutcome,
+  a: Index,
+  b: Index,
+  indexes: [Index],
+) -> Bool {
+  if why_unfit(a, b) is some(test) { return outcome == :unfit(test) }
+  if a.included.size + gain(a, b) > 64 { return outcome is :failed(:limit) }
+  if b.is_pinned { return outcome is :unsafe(:pinned) }
+  if b.is_unique and not any other in indexes { other.name != b.name and enforces(other, b) } {
+    return outcome is :unsafe(:unique)
+  }
+
+  outcome is :merged(gained) and gained == gain(a, b)
+}
+
+// The same indexes, with this one in place of its namesake.
+pub spec fn replaced(indexes: [Index], new: Index) -> [Index] {
+  indexes.map(index => if index.name == new.name { new } else { index })
+}
+
+// The pinned index is among these, and at most has gained included columns.
+pub spec fn is_kept(pinned: Index, indexes: [Index]) -> Bool {
+  any kept in indexes {
+    is_otherwise_same(kept, pinned) and holds_all_of(kept, pinned)
+  }
+}
+
 // Returns the catalog in which the index named a has taken in the one named b (R10), or else the
 // same catalog and why not (R11).
 pub fn merge(take catalog: Catalog, a: Str, b: Str) -> (Catalog, MergeOutcome) {
+  spec before = (old catalog).indexes()
+  spec after = result.0.indexes()
+
+  claim terminates
+  claim if a == b {
+    result.1 is :failed(:malformed)
+  } else if not ((old catalog).has(a) and (old catalog).has(b)) {
+    result.1 == :failed(why_not_found([a, b]))
+  }
+
+  // R11
+  claim every target in before {
+    every source in before {
+      if target.name == a and source.name == b and a != b {
+        is_outcome_of_merge(result.1, target, source, before)
+      }
+    }
+  }
+
+  // R10 and P7
+  claim if result.1 is :merged(_) {
+    any wider in after {
+      wider.name == a and identical(after, replaced(before, wider).filter(index => index.name != b))
+    }
+  }
+
+  claim every wider in after {
+    every target in before {
+      every source in before {
+        if result.1 is :merged(_) and wider.name == a and target.name == a and source.name == b {
+          is_widened(wider, target, source) and holds_just_both(wider, target, source)
+        }
+      }
+    }
+  }
+
+  claim result.1 is :merged(_) or identical(result.0, old catalog)
+
+  // Whatever is asked for, no access path, uniqueness constraint or pinned index is lost.
+  claim every index in before { is_covered(index, after) }
+  claim keeps_cover(before, after) by { cover_passes_on(before, after) }
+  claim every index in before {
+    if index.is_pinned { is_kept(index, after) }
+  }
+
+  proof filled_has_just_the_slots(catalog.slots)
   if a == b { return (catalog, :failed(:malformed)) }
   (some(a_slot), some(b_slot)) = (catalog.slot_by_name.get(a), catalog.slot_by_name.get(b))
     else return (catalog, :failed(lookup_problem([a, b])))
@@ -424,10 +500,27 @@ pub fn merge(take catalog: Catalog, a: Str, b: Str) -> (Catalog, MergeOutcome) {
     return (catalog, :unsafe(:unique))
   }
 
+  prove every index in before {
+    (if index.name == a { identical(index, target) })
+      and if index.name == b { identical(index, source) }
+  }
+
+  proof merging_loses_nothing(before, target, source, wider)
   gained = wider.included.size - target.included.size
-  catalog.slots[a_slot] = wider
+  catalog.put(a_slot, wider)
   _ = catalog.remove(b)
   (compacted(catalog), :merged(gained))
+}
+
+fn Catalog.put(edit self, slot: Size, take index: Index) {
+  proved require slot < @slots.size, is_valid(index)
+  proved require @slots[slot] is some(other)
+    and other.name == index.name
+    and other.table == index.table
+  claim identical(@indexes(), replaced((old self).indexes(), index))
+
+  proof filling_replaces(@slots, slot, index)
+  @slots[slot] = index
 }
 
 // Returns false if there's no such index.

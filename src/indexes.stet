@@ -112,9 +112,64 @@ pub fn unique_mismatch(a: Index, b: Index) -> Mismatch? {
   none
 }
 
-// R10: returns a, with each included column of b that it doesn't hold yet.
+// R11: the first test of R3, apart from `include`, that a fails for b.
+pub spec fn why_unfit(a: Index, b: Index) -> Mismatch? {
+  if a.table != b.table { return :table }
+  if not starts_with_columns_of(a, b) { return :columns }
+  if not scans_in_order_of(a, b) { return :direction }
+  if not entails(b.predicate, a.predicate) { return :predicate }
+  none
+}
+
+// The two differ in their included columns at most.
+pub spec fn is_otherwise_same(a: Index, b: Index) -> Bool {
+  a.name == b.name
+    and a.table == b.table
+    and identical(a.keys, b.keys)
+    and a.is_unique == b.is_unique
+    and a.is_pinned == b.is_pinned
+    and identical(a.predicate, b.predicate)
+}
+
+// R10
+pub spec fn is_widened(wider: Index, a: Index, b: Index) -> Bool {
+  is_otherwise_same(wider, a) and every column: Text {
+    wider.included.has(column)
+      == (a.included.has(column) or (b.included.has(column) and not holds(a, column)))
+  }
+}
+
+// P7
+pub spec fn holds_just_both(wider: Index, a: Index, b: Index) -> Bool {
+  every column: Text {
+    holds(wider, column) == (holds(a, column) or holds(b, column))
+  }
+}
+
+pub spec fn gain(a: Index, b: Index) -> Int {
+  b.included.keys().count(column => not holds(a, column))
+}
+
+// Returns a, with each included column of b that it doesn't hold yet.
 pub fn widened(take a: Index, b: Index) -> Index {
-  a.included.add_all(b.included.filter(column => not a.has_key(column)))
+  claim is_widened(result, old a, b)
+  claim result.included.size == (old a).included.size + gain(old a, b)
+  claim why_not_serves(result, b) == why_unfit(old a, b)
+  claim serves(result, old a)
+  claim if why_unfit(old a, b) is none { holds_just_both(result, old a, b) }
+
+  columns = b.included.keys()
+  for at, column in columns {
+    invariant a.included.size
+      == (old a).included.size + columns[..at].count(done => not holds(old a, done))
+    invariant every other: Text {
+      a.included.has(other)
+        == ((old a).included.has(other) or (columns[..at].has(other) and not holds(old a, other)))
+    }
+
+    if not a.has_key(column) { a.included.add(column) }
+  }
+
   a
 }
 

@@ -5,7 +5,7 @@ must not panic
 import io
 import streams
 import system { Stdout }
-import ./catalog as library { Answer, Catalog, Plan, is_covered, keeps_cover }
+import ./catalog as library { Answer, Catalog, Plan, is_covered, is_kept, keeps_cover }
 import ./operations { Operation }
 import ./problems { Problem }
 
@@ -61,9 +61,13 @@ fn run_line(edit catalog: Catalog, line: [u8]) {
 
   claim keeps_cover(before, catalog.indexes())
 
+  // No line loses a pinned index, and only a merge can widen one.
   claim every index in before {
     if index.is_pinned {
-      any kept in catalog.indexes() { identical(kept, index) }
+      is_kept(index, catalog.indexes())
+        and if library.merge never called {
+          any kept in catalog.indexes() { identical(kept, index) }
+        }
     }
   }
 

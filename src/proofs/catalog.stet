@@ -197,6 +197,19 @@ proof fn emptying_filters(slots: [Index?], at: Int, name: Text) {
   if at < rest.size { emptying_filters(rest, at, name) } else { filled_has_just_the_slots(rest) }
 }
 
+// Refilling the only slot that has a name changes just that index in the list.
+proof fn filling_replaces(slots: [Index?], at: Int, new: Index) {
+  require 0 <= at < slots.size, slots[at] is not none
+  require every i, slot in slots {
+    if slot is some(index) { (index.name == new.name) == (i == at) }
+  }
+
+  claim identical(filled(slots.with_item_at(at, some(new))), replaced(filled(slots), new))
+
+  rest = slots[..slots.size - 1]
+  if at < rest.size { filling_replaces(rest, at, new) } else { filled_has_just_the_slots(rest) }
+}
+
 // Removing names one at a time is the same as removing them all at once.
 proof fn filters_combine(indexes: [Index], names: [Text], at: Int) {
   require 0 <= at < names.size
@@ -214,6 +227,32 @@ proof fn filters_combine(indexes: [Index], names: [Text], at: Int) {
 proof fn cover_passes_on(before: [Index], after: [Index]) {
   require every index in before { is_covered(index, after) }
   claim keeps_cover(before, after)
+}
+
+// The wider index takes over from both of the others, and the rest stay as they were.
+proof fn merging_loses_nothing(before: [Index], a: Index, b: Index, wider: Index) {
+  spec after = replaced(before, wider).filter(index => index.name != b.name)
+
+  require a.name != b.name, any index in before { identical(index, a) }
+  require every index in before {
+    (if index.name == a.name { identical(index, a) })
+      and if index.name == b.name { identical(index, b) }
+  }
+
+  require is_otherwise_same(wider, a), serves(wider, a), serves(wider, b), not b.is_pinned
+  require not b.is_unique or any other in before { other.name != b.name and enforces(other, b) }
+
+  claim any kept in after { identical(kept, wider) }
+  claim every kept in after { kept.name != a.name or identical(kept, wider) }
+  claim every index in before { is_covered(index, after) }
+  claim every index in before {
+    if index.is_pinned { is_kept(index, after) }
+  }
+
+  prove any kept in after { identical(kept, wider) }
+  prove every index in before {
+    index.name == a.name or index.name == b.name or any kept in after { identical(kept, index) }
+  }
 }
 
 proof fn safe_set_is_covered(indexes: [Index], names: [Text]) {
