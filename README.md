@@ -7,7 +7,7 @@ exact rules, and NOTES.md the choices made where it's silent.
 
 ## The driver
 `stet build` writes tmp/main, which reads one operation a line: `index`, `covers`, `plan`, `check`,
-`drop` or `list`.
+`drop`, `merge` or `list`.
 
     $ printf '%s\n' 'index u1 t a unique' 'index u2 t a,b unique' 'index w t a,b,c' plan | tmp/main
     ok
@@ -20,6 +20,10 @@ An index may be partial, and may include columns beside its keys:
 
     index live orders cust include total,due where status in ('open', 'on hold') and active = true
 
+`merge A B` gives A the included columns of B that it lacks, removes B, and prints how many columns A
+gained. Apart from those columns, A has to serve B already. Like `drop`, it won't remove a B that's
+pinned, or that's unique with no other index to enforce it. A plan never proposes a merge.
+
 **Collations are ignored.** Texts are equal only byte for byte. If your database takes `'Void'` or
 `'void '` to equal `'void'`, a plan can remove an index that you need: here `status = 'Void'` implies
 `status <> 'void'`, and there it doesn't. So spell each such value the same way in every index.
@@ -28,11 +32,13 @@ A plan compares each pair of indexes on a table. A full table of 1,000 small one
 0.2 s. With 32 keys and 32 conditions each it can take 2 s, or 5 s if every name is also as long as
 it may be. Lists cost more if the indexes differ only in their last values: with 32 lists of 32
 each, about 25 s for integers, and 90 s for texts of 128 bytes. With 64 included columns of the
-longest names, those take up to 5 s more.
+longest names, those take up to 5 s more. Merging a unique index searches its table for an enforcer,
+which takes up to 0.1 s on the worst of those tables.
 
 ## The library
-src/catalog.stet has `add`, `covers`, `plan`, `check`, `drop` and `list`, and src/predicates.stet
-has `implies`. They are pure, and return their errors as values. From a file in src/:
+src/catalog.stet has `add`, `covers`, `plan`, `check`, `drop`, `merge` and `list`, and
+src/predicates.stet has `implies`. They are pure, and return their errors as values. From a file in
+src/:
 
 ```stet
 import ./catalog { Catalog, add, drop, list, plan }
@@ -73,20 +79,26 @@ Of the library, for every input:
 - **`drop` (P4)** removes exactly the named indexes, keeps the order of the rest and counts them
   rightly, if all are known and the set is safe. Otherwise the catalog is unchanged, and the answer
   is the one that `check` gives. No drop loses a path, a constraint or a pinned index.
+- **`merge` (P7)** succeeds exactly when the names are different and known, the two fit, A would have
+  at most 64 included columns, and B is neither pinned nor unique with no other enforcer. Then A
+  holds every column that either held and no other, the count of gained columns is right, and B is
+  gone. Nothing else changes, in A, in the other indexes or in their order. Otherwise the catalog is
+  unchanged, and the answer is the first error or reason that applies (R11). No merge loses a path,
+  a constraint or a pinned index.
 - **`list`** gives the names in catalog order.
 - Two catalogs are equal (`==`) exactly when they hold equal indexes in the same order.
 - `covers`, `check` and `drop` fail exactly when a name isn't in the catalog, with the first of
   `malformed`, `limit` and `unknown` that applies.
 - An index that serves another holds all of its key and included columns. So whatever is said here
-  to be served, as after a drop, has lost no column.
+  to be served, as after a drop or a merge, has lost no column.
 - Serving and enforcing are transitive, and an index that enforces another forbids every pair of
   rows that the other forbids.
-- Each of the seven functions comes to an end. How long it takes isn't proved.
+- Each of the eight functions comes to an end. How long it takes isn't proved.
 
 Of the driver, for every session:
 - **P5.** After each line, every index that `add` has accepted is served by one in the catalog and,
-  if unique, enforced by one. No line loses a pinned index, and one that fails leaves the catalog as
-  it was.
+  if unique, enforced by one. No line loses a pinned index, and only a merge changes one, in its
+  included columns alone and without losing any. A line that fails leaves the catalog as it was.
 - If it exits with 0 or 1, everything that it printed was written to standard output.
 - Neither the driver nor the library panics: no index or sum goes out of range, and none of the four
   `panic` calls can be reached.
@@ -99,7 +111,8 @@ The proofs are about values, and stop short of the text on either side. So P5 is
 indexes as the driver read them, and these are only tested:
 - That a line is read as it was written, and which error a badly written one gets.
 - That the driver's reader refuses no index that `add` would accept.
-- That the driver makes the call that the line asks for, and prints that call's answer.
+- That the driver makes the call that the line asks for, prints that call's answer and keeps the
+  catalog that it returns.
 - Line numbers, exit codes and the usage error.
 - **P6**, apart from panics. The driver is compared with a plain model (src/model.tests) on random
   sessions, on damaged ones, and on sample lines with each word replaced in turn. P5 is tested from
