@@ -58,7 +58,13 @@ test "an index on (x) is redundant beside one on (x, y)" {
 ## What's proved
 The proofs assume the claims of Stet's own library, and that memory doesn't run out. They hold the
 code to `spec` functions that restate SPEC.md, so whether those say what it means is for a reader to
-judge. `stet prove --list-claims` lists the claims.
+judge. `stet prove --list-claims` lists the claims. Labels such as P1 and R3 are SPEC.md's.
+
+One index *serves* another if it can be scanned in its place (R3), and *enforces* it if it keeps its
+uniqueness constraint (R4). All that's proved about them takes numbers to be integers, and texts to
+be equal only byte for byte. **So it doesn't hold for a column with fractions**, or with a collation
+as above. Here `price > 0` implies `price >= 1`, so a plan can remove the only index that has a row
+whose price is 0.50.
 
 Of the library, for every input:
 - **`implies` (P1)** is true exactly when every row that satisfies the first predicate satisfies the
@@ -69,13 +75,13 @@ Of the library, for every input:
   index, two indexes of one name, or over 1,000 on a table.
 - **`covers`** says yes exactly when one index serves or enforces the other, and otherwise names the
   first test of R3 or R4 that fails. It answers about uniqueness just for a unique index.
-- **`check` (P2)** answers safe exactly when all the names are known, no member is pinned, and
-  non-members serve every member and enforce every unique one. An unsafe answer names the first
-  member in catalog order that has a fault, and its first reason (R6).
+- **`check` (P2)** answers safe exactly when every named index is known, isn't pinned, is served by
+  one that would stay and, if unique, is enforced by one. An unsafe answer names the first of them in
+  catalog order that can't go, and its first reason (R6).
 - **`plan` (P3)** gives a set that's safe, and becomes unsafe if any one kept index joins it. It's
-  the set that R7 chooses, in catalog order, with the right count of kept indexes. Each stand-in
-  that it names is kept, does serve or enforce, and is the first that does (R8). Dropping a whole
-  plan succeeds, and a second plan then removes nothing.
+  the set that R7 chooses, in catalog order, with the right count of kept indexes. For each
+  removal it names the first kept index that serves it and, if it's unique, the first that enforces
+  it (R8). Dropping a whole plan succeeds, and a second plan then removes nothing.
 - **`drop` (P4)** removes exactly the named indexes, keeps the order of the rest and counts them
   rightly, if all are known and the set is safe. Otherwise the catalog is unchanged, and the answer
   is the one that `check` gives. No drop loses a path, a constraint or a pinned index.
@@ -91,9 +97,10 @@ Of the library, for every input:
   `malformed`, `limit` and `unknown` that applies.
 - An index that serves another holds all of its key and included columns. So whatever is said here
   to be served, as after a drop or a merge, has lost no column.
-- Serving and enforcing are transitive, and an index that enforces another forbids every pair of
-  rows that the other forbids.
-- Each of the eight functions comes to an end. How long it takes isn't proved.
+- If A serves B and B serves C, then A serves C, and likewise for enforcing. An index that enforces
+  another forbids every pair of rows that the other forbids.
+- Each of the eight functions comes to an end. That building a `Predicate` to pass them does too is
+  only tested. How long anything takes isn't proved.
 
 Of the driver, for every session:
 - **P5.** After each line, every index that `add` has accepted is served by one in the catalog and,
