@@ -32,3 +32,34 @@ Each of these is what SPEC.md or README.md says, so none counts as a bug. Each c
 5. **The worst table is slow**, as README.md says. With 999 unique indexes, each with 32 lists of 32
    texts of 128 bytes that differ only in the last, a plan took 67 s, and a merge 0.07 s. I don't
    think that a real user has such a table.
+
+## 2027-01-06, a second look at the same code
+**No bug found.**
+
+### What I tried
+- The earlier tickets against SPEC.md, and the 26 given cases through the built driver.
+- Rule 8 of NOTES.md: 4,000 sessions, with the newer keywords as names, through this build and the
+  ones from before lists and before `merge`. Output, errors and exit codes were the same.
+- SQLite as the judge, on 1,500 random schemas with 533 merges and 1,658 planned removals. It refused
+  the same inserts with the indexes that were left, and each stand-in had all the removed one's rows.
+  Once the program refused a merge that those rows allowed, as R1 says it must: `f is not null`
+  doesn't imply `f in (true, false)`.
+- Every value or list of up to 5 to 7 pieces, from quotes, parentheses, commas, blanks, `1`, `-` and
+  `true` (7 million lines), against SPEC.md's grammar. Every Unicode character, as a text.
+- A terminal, both streams in one file, an empty environment, signals, and a stop in mid-line.
+- A million adds and merges (2 s, and 13 MB, as for a tenth as many), 200,000 indexes on 1,024
+  interleaved tables (0.8 s), and a plan of 100 full tables with an index for each tenant (10 s).
+  README.md's times for a plan of small indexes, and of 32 long keys and conditions, held.
+- The library, from a program: 50,000 adds and 45,000 single drops (under 0.1 s), an Int's smallest
+  value, and texts and lists that the driver refuses. A caller can't edit a `Predicate`'s conditions.
+
+### For the owner to decide
+Both are what SPEC.md says, so neither counts as a bug. The five above still stand.
+1. **Dates have the same risk as collations**, since they can only be given as texts. With
+   `index a t x unique where d <> '2027-01-06'` and `index b t x unique where d = '2027-1-6'`, the
+   plan is `remove b path=a unique=a`. In a column of dates, a has none of b's rows. README.md's
+   advice to spell each value one way would prevent this, but it speaks only of collations.
+2. **A name that's used on two tables can be misread.** Some databases allow that. After
+   `index idx orders x` and `index w orders x,y`, the line `index idx users email unique` gets
+   `error duplicate`. Then `check idx` is `safe` and the plan is `remove idx path=w`. Both mean the
+   index on orders, but name no table, so someone who missed the error could drop the one on users.
