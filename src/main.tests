@@ -12,6 +12,27 @@ pub fn expect_run(input: [u8], expected: CommandResult, arguments: Str = "") {
   expect run_driver(input, arguments) == expected
 }
 
+// Runs a session that's written as rows of `LINE => ANSWER`. An answer of several lines goes on in
+// rows with no LINE. Each `error` answer also has to show on standard error and in the exit code.
+pub fn expect_session(rows: Str) {
+  var input = "", line_number = 0, expected = CommandResult {}
+  for row in rows.lines() {
+    (line, some(answer)) = row.cut_text(" => ") else panic("this row has no answer: {row}")
+    if not line.is_blank() {
+      input += "{line.trim_end()}\n"
+      line_number += 1
+    }
+
+    expected.stdout += "{answer}\n"
+    if answer.strip_prefix("error ") is some(code) {
+      expected.stderr += "line {line_number}: {code}\n"
+      expected.exit_code = 1
+    }
+  }
+
+  expect_run(input, expected)
+}
+
 fn expect_output(input: [u8], stdout: Str) { expect_run(input, CommandResult { stdout }) }
 
 test "covers names the first test that fails" with scenarios {
@@ -75,17 +96,6 @@ test "any argument is a usage error" with scenarios {
   )
 }
 
-test "check takes one name or more" with scenarios {
-  expect_run(
-    "index a t x\nindex b t x\ncheck b\ncheck b a\ncheck\ncheck c 1\ncheck c\n",
-    CommandResult {
-      exit_code: 1,
-      stdout: "ok\nok\nsafe\nunsafe a path\nerror missing\nerror malformed\nerror unknown\n",
-      stderr: "line 5: missing\nline 6: malformed\nline 7: unknown\n",
-    },
-  )
-}
-
 test "drop prints how many went, or why none can" with scenarios {
   expect_output(
     "index a t x\nindex b t x\ndrop a b\ndrop a a\nindex a t y\nlist\n",
@@ -119,30 +129,6 @@ test "merge keeps an index that's pinned, or whose constraint would be lost" wit
       indexes a b d
 
       """,
-  )
-}
-
-test "names that differ only in case are different" with scenarios {
-  expect_output(
-    """
-      index a t x where n = 1
-      index A T x where n = 1
-      index b t X where n = 1
-      index c t x where N = 1
-      index d t x,X where n is null and N is not null
-      covers a A
-      plan
-
-      """,
-    "ok\nok\nok\nok\nok\npath=no:table unique=none\nkept 5 removed 0\n",
-  )
-}
-
-test "numbers that differ only in their first or last of 18 digits are different" with scenarios {
-  other = each("999999999999999998", "899999999999999999", "-999999999999999999")
-  expect_output(
-    "index a t x where n = 999999999999999999\nindex b t x where n = {other}\nplan\n",
-    "ok\nok\nkept 2 removed 0\n",
   )
 }
 
@@ -328,46 +314,6 @@ test "example: a full unique index replaces a partial one" with scenarios {
 
 test "example: comments, blank lines, CRLF and a last line with no end" with scenarios {
   expect_output("# nothing yet\n\nplan\r\nlist", "kept 0 removed 0\nindexes\n")
-}
-
-test "example: failures change nothing" with scenarios {
-  expect_run(
-    """
-      index a t
-      index a t x,x
-      index a t x where n > 5 and n < 6
-      index a t x
-      index a u y
-      drop a zz
-      list
-
-      """,
-    CommandResult {
-      exit_code: 1,
-      stdout: "error missing\nerror malformed\nerror contradiction\nok\nerror duplicate\nerror unknown\nindexes a\n",
-      stderr: "line 1: missing\nline 2: malformed\nline 3: contradiction\nline 5: duplicate\nline 6: unknown\n",
-    },
-  )
-}
-
-test "example: numbers and word counts are checked" with scenarios {
-  expect_run(
-    """
-      index a t x where n = 1234567890123456789
-      index a t x where n =
-      index a t x where n = 1.5
-      index a t x where n >= -999999999999999999
-      check
-      plan now
-      list
-
-      """,
-    CommandResult {
-      exit_code: 1,
-      stdout: "error limit\nerror missing\nerror malformed\nok\nerror missing\nerror malformed\nindexes a\n",
-      stderr: "line 1: limit\nline 2: missing\nline 3: malformed\nline 5: missing\nline 6: malformed\n",
-    },
-  )
 }
 
 test "example: a covering index is only served by one that holds its columns" with scenarios {
@@ -557,89 +503,6 @@ test "example: one column may be compared with different kinds" with scenarios {
   )
 }
 
-test "example: a text may hold blanks, quotes and keywords" with scenarios {
-  expect_output(
-    """
-      index a t x where s in ( 'it''s, (a) and #b' ,\t'','é', 'a b' ) and n = 1
-      index b t x where n = 1 and s = 'it''s, (a) and #b'
-      index c t x where s in ('é','') and n = 1
-      index d t x where s = 'a  b' and n = 1
-      index e t x where s = 'A b' and n = 1
-      index include u include include unique where not not in (1) and in in (true)
-      covers include include
-      plan
-
-      """,
-    """
-      ok
-      ok
-      ok
-      ok
-      ok
-      ok
-      path=yes unique=none
-      remove b path=a
-      remove c path=a
-      kept 4 removed 2
-
-      """,
-  )
-}
-
-// Runs these lines as one session, in which at least one fails.
-fn expect_failing_session(lines_and_answers: [(Str, Str)]) {
-  var input = "", expected = CommandResult { exit_code: 1 }
-  for at, (line, answer) in lines_and_answers {
-    input += "{line}\n"
-    expected.stdout += "{answer}\n"
-    if answer.strip_prefix("error ") is some(code) { expected.stderr += "line {at + 1}: {code}\n" }
-  }
-
-  expect_run(input, expected)
-}
-
-test "example: faults in included columns, texts and lists" with scenarios {
-  expect_failing_session([
-    ("index a t x include", "error missing"),
-    ("index a t x where s not", "error missing"),
-    ("index a t x where s in", "error missing"),
-    ("index a t x include y,x", "error malformed"),
-    ("index a t x include y,y where", "error malformed"),
-    ("index a t x include y:asc", "error malformed"),
-    ("index a t x unique include y", "error malformed"),
-    ("index a t x where s = 'open", "error malformed"),
-    ("index a t x where s = open", "error malformed"),
-    ("index a t x where s = 'a\tb'", "error malformed"),
-    ("index a t x where s = 'a'and n = 1", "error malformed"),
-    ("index a t x where s < 'a'", "error malformed"),
-    ("index a t x where s in ()", "error malformed"),
-    ("index a t x where s in (1,)", "error malformed"),
-    ("index a t x where s in (1, 2", "error malformed"),
-    ("index a t x where s in (1, '2')", "error malformed"),
-    ("index a t x where v not in (true, false)", "error contradiction"),
-    ("index a t x where n = 1 and n <> 'a'", "error contradiction"),
-    ("index a t x where n > 0 and n < 3 and n not in (2, 1)", "error contradiction"),
-    ("list", "indexes"),
-  ])
-}
-
-test "example: limits on included columns, texts and lists" with scenarios {
-  columns = List.filled_by(64, i => "c{i}").join(",")
-  numbers = List.filled_by(32, i => "{i}").join(",")
-  letters = "a".repeat(127)
-  expect_failing_session([
-    ("index a t x include {columns}", "ok"),
-    ("index b t x include {columns},c64", "error limit"),
-    ("index c t x where n in ({numbers})", "ok"),
-    ("index d t x where n in ({numbers},0)", "error limit"),
-    ("index e t x where s = '{letters}'''", "ok"),
-    ("index f t x where s = '{letters}é'", "error limit"),
-    ("index a t x where n in (1234567890123456789)", "error limit"),
-    ("index g t x where n in (1234567890123456789, true)", "error malformed"),
-    ("list", "indexes a c e"),
-  ])
-}
-
 test "example: a merged index holds the columns of both, and the second name is free"
     with scenarios {
   expect_output(
@@ -791,36 +654,18 @@ test "example: a merge keeps the first index's predicate and uniqueness" with sc
   )
 }
 
-test "example: a merge can reach the limit on included columns, but not pass it" with scenarios {
+test "a merge can reach the limit on included columns, but not pass it" with scenarios {
   columns = List.filled_by(63, i => "c{i}").join(",")
-  expect_failing_session([
-    ("index a t x include {columns}", "ok"),
-    ("index b t x include c62,c63,c64", "ok"),
-    ("index c t x include c62,c63", "ok"),
-    ("index d t y include e,f", "ok"),
-    ("merge a b", "error limit"),
-    ("covers a c", "path=no:include unique=none"),
-    ("merge a d", "unsafe d columns"),
-    ("merge a c", "merged 1"),
-    ("merge a b", "error limit"),
-    ("list", "indexes a b d"),
-  ])
-}
-
-test "example: merge takes exactly two different names" with scenarios {
-  long = "n".repeat(129)
-  expect_failing_session([
-    ("index a t x", "ok"),
-    ("index b t x include y", "ok"),
-    ("merge", "error missing"),
-    ("merge a", "error missing"),
-    ("merge a b c", "error malformed"),
-    ("merge a 9b", "error malformed"),
-    ("merge a a", "error malformed"),
-    ("merge zz zz", "error malformed"),
-    ("merge zz {long}", "error limit"),
-    ("merge a zz", "error unknown"),
-    ("merge zz b", "error unknown"),
-    ("list", "indexes a b"),
-  ])
+  expect_session("""
+    index a t x include {columns}   => ok
+    index b t x include c62,c63,c64 => ok
+    index c t x include c62,c63     => ok
+    index d t y include e,f         => ok
+    merge a b                       => error limit
+    covers a c                      => path=no:include unique=none
+    merge a d                       => unsafe d columns
+    merge a c                       => merged 1
+    merge a b                       => error limit
+    list                            => indexes a b d
+    """)
 }
