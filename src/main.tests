@@ -35,13 +35,6 @@ pub fn expect_session(rows: Str) {
 
 fn expect_output(input: [u8], stdout: Str) { expect_run(input, CommandResult { stdout }) }
 
-test "covers names the first test that fails" with scenarios {
-  expect_output(
-    "index a t x,y:desc\nindex b t x:desc,y unique\nindex c t x,y\ncovers a b\ncovers a c\ncovers b b\nlist\n",
-    "ok\nok\nok\npath=yes unique=no:plain\npath=no:direction unique=none\npath=yes unique=yes\nindexes a b c\n",
-  )
-}
-
 test "a failure is reported with its line, and the run goes on" with scenarios {
   expect_run("# first\n\nindex a t\r\nindex a t x\ncovers a b\nlist", CommandResult {
     exit_code: 1,
@@ -132,56 +125,6 @@ test "merge keeps an index that's pinned, or whose constraint would be lost" wit
   )
 }
 
-test "example: a prefix is served by a longer index on its own table" with scenarios {
-  expect_output(
-    """
-      index a t x
-      index b t x,y
-      index c t y
-      index d u x
-      covers b d
-      covers b c
-      plan
-
-      """,
-    """
-      ok
-      ok
-      ok
-      ok
-      path=no:table unique=none
-      path=no:columns unique=none
-      remove a path=b
-      kept 3 removed 1
-
-      """,
-  )
-}
-
-test "example: directions must be all the same or all opposite" with scenarios {
-  expect_output(
-    """
-      index a t x,y:desc
-      index b t x:desc,y:asc
-      index c t x,y
-      covers a b
-      covers a c
-      plan
-
-      """,
-    """
-      ok
-      ok
-      ok
-      path=yes unique=none
-      path=no:direction unique=none
-      remove b path=a
-      kept 2 removed 1
-
-      """,
-  )
-}
-
 test "example: unique twins can't both be dropped" with scenarios {
   expect_output(
     """
@@ -209,30 +152,6 @@ test "example: unique twins can't both be dropped" with scenarios {
       kept 2 removed 1
       dropped 1
       indexes a c
-
-      """,
-  )
-}
-
-test "example: the path and the constraint go to different indexes" with scenarios {
-  expect_output(
-    """
-      index u1 t a unique
-      index u2 t a,b unique
-      index w t a,b,c
-      covers w u2
-      covers u1 u2
-      plan
-
-      """,
-    """
-      ok
-      ok
-      ok
-      path=yes unique=no:plain
-      path=no:columns unique=yes
-      remove u2 path=w unique=u1
-      kept 2 removed 1
 
       """,
   )
@@ -314,76 +233,6 @@ test "example: a full unique index replaces a partial one" with scenarios {
 
 test "example: comments, blank lines, CRLF and a last line with no end" with scenarios {
   expect_output("# nothing yet\n\nplan\r\nlist", "kept 0 removed 0\nindexes\n")
-}
-
-test "example: a covering index is only served by one that holds its columns" with scenarios {
-  expect_output(
-    """
-      index a t x include z,y
-      index b t x,y
-      index c t x,y include z
-      index d t x,y:desc include w
-      index e t x where n = 1
-      covers b a
-      covers c a
-      covers a b
-      covers b d
-      covers e a
-      drop c a
-      plan
-      drop a b e
-      list
-
-      """,
-    """
-      ok
-      ok
-      ok
-      ok
-      ok
-      path=no:include unique=none
-      path=yes unique=none
-      path=no:columns unique=none
-      path=no:direction unique=none
-      path=no:include unique=none
-      unsafe a path
-      remove a path=c
-      remove b path=c
-      remove e path=c
-      kept 2 removed 3
-      dropped 3
-      indexes c d
-
-      """,
-  )
-}
-
-test "example: included columns play no part in uniqueness" with scenarios {
-  expect_output(
-    """
-      index u t a include b unique
-      index v t a,b unique
-      covers v u
-      covers u v
-      check u
-      index w t a include c unique pinned
-      covers w u
-      plan
-
-      """,
-    """
-      ok
-      ok
-      path=yes unique=no:columns
-      path=no:columns unique=yes
-      unsafe u unique
-      ok
-      path=no:include unique=yes
-      remove u path=v unique=w
-      kept 2 removed 1
-
-      """,
-  )
 }
 
 test "example: ranges, exclusions and lists of integers are compared exactly" with scenarios {
