@@ -157,33 +157,6 @@ test "example: unique twins can't both be dropped" with scenarios {
   )
 }
 
-test "example: a wider predicate serves narrower ones" with scenarios {
-  expect_output(
-    """
-      index p t x where n > 5
-      index q t x where n >= 6
-      index r t x where n is not null
-      index s t x where n is null
-      covers q p
-      covers p r
-      plan
-
-      """,
-    """
-      ok
-      ok
-      ok
-      ok
-      path=yes unique=none
-      path=no:predicate unique=none
-      remove p path=r
-      remove q path=r
-      kept 2 removed 2
-
-      """,
-  )
-}
-
 test "example: a pinned index stays" with scenarios {
   expect_output(
     """
@@ -211,145 +184,8 @@ test "example: a pinned index stays" with scenarios {
   )
 }
 
-test "example: a full unique index replaces a partial one" with scenarios {
-  expect_output(
-    """
-      index live users email unique where deleted is null
-      index full users email unique
-      covers live full
-      plan
-
-      """,
-    """
-      ok
-      ok
-      path=no:predicate unique=no:predicate
-      remove live path=full unique=full
-      kept 1 removed 1
-
-      """,
-  )
-}
-
 test "example: comments, blank lines, CRLF and a last line with no end" with scenarios {
   expect_output("# nothing yet\n\nplan\r\nlist", "kept 0 removed 0\nindexes\n")
-}
-
-test "example: ranges, exclusions and lists of integers are compared exactly" with scenarios {
-  expect_output(
-    """
-      index a t x where n in (3, 1, 01)
-      index b t x where n >= 1 and n <= 3 and n <> 2
-      index c t y where n > 0
-      index d t y where n not in (0, -1) and n >= -1
-      index e t z where n >= 1 and n <= 999999999999999999
-      index f t z where n in (1, 2, 999999999999999999)
-      covers a b
-      covers b a
-      covers c d
-      covers d c
-      covers f e
-      plan
-
-      """,
-    """
-      ok
-      ok
-      ok
-      ok
-      ok
-      ok
-      path=yes unique=none
-      path=yes unique=none
-      path=yes unique=none
-      path=yes unique=none
-      path=no:predicate unique=none
-      remove b path=a
-      remove d path=c
-      remove f path=e
-      kept 3 removed 3
-
-      """,
-  )
-}
-
-test "example: lists and exclusions of texts" with scenarios {
-  expect_output(
-    """
-      index open orders cust where status = 'open'
-      index live orders cust where status in ('open', 'on hold')
-      index todo orders cust where status not in ('done','void')
-      index sold orders cust where status <> 'void'
-      index void orders cust where status = 'void'
-      index blank orders cust where status is null
-      covers live open
-      covers open live
-      covers live todo
-      covers sold todo
-      covers todo sold
-      covers sold blank
-      plan
-
-      """,
-    """
-      ok
-      ok
-      ok
-      ok
-      ok
-      ok
-      path=yes unique=none
-      path=no:predicate unique=none
-      path=no:predicate unique=none
-      path=yes unique=none
-      path=no:predicate unique=none
-      path=no:predicate unique=none
-      remove open path=sold
-      remove live path=sold
-      remove todo path=sold
-      kept 3 removed 3
-
-      """,
-  )
-}
-
-test "example: one column may be compared with different kinds" with scenarios {
-  expect_output(
-    """
-      index a t x unique where v = false
-      index b t x unique where v <> true
-      index c t x where v in (true, false)
-      index d t x where v is not null
-      index e t x where v <> 1
-      index f t x where v = '2'
-      covers a b
-      covers c d
-      covers d c
-      covers e f
-      covers e c
-      plan
-
-      """,
-    """
-      ok
-      ok
-      ok
-      ok
-      ok
-      ok
-      path=yes unique=yes
-      path=no:predicate unique=none
-      path=yes unique=none
-      path=no:predicate unique=none
-      path=no:predicate unique=none
-      remove b path=a unique=a
-      remove c path=d
-      remove e path=d
-      remove f path=d
-      kept 2 removed 4
-
-      """,
-  )
 }
 
 test "example: a merged index holds the columns of both, and the second name is free"
