@@ -70,6 +70,15 @@ test "a stray CR, a form feed, a byte-order mark or a bad byte is part of its wo
   })
 }
 
+test "only spaces and tabs part words, and only a first word starts a comment" with scenarios {
+  input = "\u{feff}list\nlist\rlist\n\t index\ta  t x \r\n  #list\nlist # all\nlist\n"
+  expect_run(input, CommandResult {
+    exit_code: 1,
+    stdout: "error malformed\nerror malformed\nok\nerror malformed\nindexes a\n",
+    stderr: "line 1: malformed\nline 2: malformed\nline 5: malformed\n",
+  })
+}
+
 test "a text can't hold bad bytes, but may hold the character that often replaces them"
     with scenarios {
   bad = each(

@@ -87,3 +87,16 @@ test "included columns play no part in uniqueness" with scenarios {
                                         => kept 2 removed 1
     """)
 }
+
+test "an enforcer's keys may be in any order, but it has to be on the same table" with scenarios {
+  expect_session("""
+    index orders.idx orders x,y unique      => ok
+    index users.idx users x,y unique        => ok
+    index orders.rev orders y:desc,x unique => ok
+    index orders.w orders x,y,z             => ok
+    covers users.idx orders.idx             => path=no:table unique=no:table
+    covers orders.rev orders.idx            => path=no:columns unique=yes
+    plan                                    => remove orders.idx path=orders.w unique=orders.rev
+                                            => kept 3 removed 1
+    """)
+}

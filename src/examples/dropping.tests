@@ -43,3 +43,18 @@ test "a pinned index stays" with scenarios {
     check c b          => unsafe b path
     """)
 }
+
+test "a name that's dropped and added again comes last in catalog order" with scenarios {
+  expect_session("""
+    index a t x => ok
+    index b t x => ok
+    plan        => remove b path=a
+                => kept 1 removed 1
+    drop a      => dropped 1
+    index a t x => ok
+    list        => indexes b a
+    plan        => remove a path=b
+                => kept 1 removed 1
+    check a b   => unsafe b path
+    """)
+}

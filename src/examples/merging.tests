@@ -107,3 +107,45 @@ test "merge keeps an index that's pinned, or whose constraint would be lost" wit
     list                         => indexes a b d
     """)
 }
+
+test "a unique index can be merged away once a third enforces it, which then has to stay"
+    with scenarios {
+  expect_session("""
+    index a t x,y include p                         => ok
+    index b t x include q unique                    => ok
+    index c t x include r unique pinned where n > 0 => ok
+    merge a b                                       => unsafe b unique
+    merge a c                                       => unsafe c pinned
+    covers a b                                      => path=no:include unique=no:plain
+    index u t x unique                              => ok
+    merge a b                                       => merged 1
+    check u                                         => unsafe u unique
+    list                                            => indexes a c u
+    """)
+}
+
+test "a pinned index may be widened, and stays pinned" with scenarios {
+  expect_session("""
+    index pk users id unique pinned      => ok
+    index b users id include name        => ok
+    merge pk b                           => merged 1
+    index c users id include name unique => ok
+    drop pk                              => unsafe pk pinned
+    plan                                 => remove c path=pk unique=pk
+                                         => kept 1 removed 1
+    """)
+}
+
+test "a merge tests the fit, then the limit, and then the pin" with scenarios {
+  columns = List.filled_by(64, i => "c{i}").join(",")
+  expect_session("""
+    index a t x include {columns} => ok
+    index b t x include q pinned  => ok
+    index c t y include q pinned  => ok
+    index d t x include c0 pinned => ok
+    merge a b                     => error limit
+    merge a c                     => unsafe c columns
+    merge a d                     => unsafe d pinned
+    list                          => indexes a b c d
+    """)
+}

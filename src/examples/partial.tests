@@ -88,3 +88,14 @@ test "one column may be compared with different kinds" with scenarios {
                                          => kept 2 removed 4
     """)
 }
+
+test "two spellings of a date are different texts" with scenarios {
+  expect_session("""
+    index a t x where d = '2027-01-06'                  => ok
+    index b t x where d = '2027-1-6'                    => ok
+    index c t x where d in ('2027-01-07', '2027-01-06') => ok
+    covers a b                                          => path=no:predicate unique=none
+    plan                                                => remove a path=c
+                                                        => kept 2 removed 1
+    """)
+}

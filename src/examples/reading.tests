@@ -134,3 +134,18 @@ test "limits on included columns, texts and lists" with scenarios {
     list                                               => indexes a c e
     """)
 }
+
+test "limits on keys and conditions, and which error comes first" with scenarios {
+  keys = List.filled_by(32, i => "c{i}").join(",")
+  conditions = List.filled_by(32, i => "c{i} = 1").join(" and ")
+  expect_session("""
+    index a t {keys}                           => ok
+    index b t {keys},c32                       => error limit
+    index c t x where {conditions}             => ok
+    index d t x where {conditions} and c32 = 1 => error limit
+    index a t {keys},c32                       => error limit
+    index e t {keys},c32 where                 => error missing
+    index a t x where n = 1 and n = 2          => error duplicate
+    list                                       => indexes a c
+    """)
+}
