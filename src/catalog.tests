@@ -13,6 +13,11 @@ fn catalog_of(all: [Index]) -> Catalog {
   catalog
 }
 
+// Table t with 1,000 indexes on x, named i0 to i999.
+fn full_table() -> Catalog { catalog_of(List.filled_by(1000, i => plain("i{i}", "x"))) }
+
+fn columns(count: Size) -> Text { List.filled_by(count, i => "c{i}").join(" ") }
+
 fn problem_adding(index: Index) -> Problem? { add(catalog_of([plain("taken", "x")]), index).1 }
 
 fn with_conditions(take conditions: List<Condition>, take index: Index) -> Index {
@@ -64,10 +69,9 @@ test "each limit can be reached, but not passed" {
   expect problem_adding(Index { ..good, table: name }) == expected
   expect problem_adding(plain("a", name)) == expected
   expect problem_adding(including(name, good)) == expected
-  expect problem_adding(including(List.filled_by(64 + excess, i => "c{i}").join(" "), good))
-    == expected
+  expect problem_adding(including(columns(64 + excess), good)) == expected
   expect problem_adding(with_conditions([on_name], good)) == expected
-  expect problem_adding(plain("a", List.filled_by(32 + excess, i => "c{i}").join(" "))) == expected
+  expect problem_adding(plain("a", columns(32 + excess))) == expected
   expect problem_adding(with_conditions(List.filled(32 + excess, on_n), good)) == expected
   expect problem_adding(above(999_999_999_999_999_999 + excess, good)) == expected
   expect problem_adding(above(-999_999_999_999_999_999 - excess, good)) == expected
@@ -104,7 +108,7 @@ test "each limit on a list and its values can be reached, but not passed" {
 }
 
 test "a table holds 1,000 indexes" {
-  full = catalog_of(List.filled_by(1000, i => plain("i{i}", "x")))
+  full = full_table()
   expect add(full, plain("extra", "x")).1 == :limit
   expect add(full, plain("i0", "x")).1 == :limit
   expect add(full, Index { ..plain("extra", "x"), table: "u" }).1 is none
@@ -159,7 +163,7 @@ test "a drop removes the whole set or nothing" {
 }
 
 test "a drop frees its name, and its place on a full table" {
-  full = catalog_of(List.filled_by(1000, i => plain("i{i}", "x")))
+  full = full_table()
   (refilled, problem) = add(drop(full, ["i0"]).0, plain("i0", "y"))
   expect problem is none and list(refilled) == list(full)[1..] + ["i0"]
   expect add(refilled, plain("extra", "x")).1 == :limit
@@ -243,8 +247,6 @@ fn refusal_of(all: [Index], a: Str = "a", b: Str = "b") -> MergeOutcome {
   outcome
 }
 
-fn columns(count: Size) -> Text { List.filled_by(count, i => "c{i}").join(" ") }
-
 test "a merge is refused for the first reason that applies" {
   full = including(columns(64), plain("a", "x y"))
   b = including("q", unique_on("b", "x y"))
@@ -284,7 +286,7 @@ test "a merge needs two different names that are known" {
 }
 
 test "a merge frees the second name, and its place on a full table" {
-  full = catalog_of(List.filled_by(1000, i => plain("i{i}", "x")))
+  full = full_table()
   (refilled, problem) = add(merge(full, "i1", "i0").0, plain("i0", "y"))
   expect problem is none and list(refilled) == list(full)[1..] + ["i0"]
   expect add(refilled, plain("extra", "x")).1 == :limit

@@ -4,6 +4,14 @@
 import os
 import subprocess
 
+# The parts of the largest index. Every name, list and text in them is as long as it may be.
+COLUMNS = [f"c{i:0127}" for i in range(97)]
+KEYS = ",".join(COLUMNS[:32])
+INCLUDED = ",".join(COLUMNS[32:96])
+TEXTS = ", ".join(f"'{i:0127}'''" for i in range(32))
+# The 31 conditions that follow an index's first.
+AND_LISTS = "".join(f" and {c} {'not ' * (i % 2)}in ({TEXTS})" for i, c in enumerate(COLUMNS[:31]))
+
 
 def expect(title, lines, answers, exit_code=0):
     run = subprocess.run(
@@ -16,10 +24,9 @@ def expect(title, lines, answers, exit_code=0):
 def full_table():
     # Every name, key list, predicate and number is as large as it may be. Only the last index
     # serves the others, and only their last conditions show that.
-    columns = [f"c{i:0127}" for i in range(32)]
     names = [f"i{i:0127}" for i in range(1000)]
-    start = f"{'t' * 128} {','.join(columns)} unique where "
-    start += "".join(f"{column} > -{'9' * 18} and " for column in columns[:31]) + columns[31]
+    start = f"{'t' * 128} {KEYS} unique where "
+    start += "".join(f"{column} > -{'9' * 18} and " for column in COLUMNS[:31]) + COLUMNS[31]
     *narrow, wide = names
     expect(
         "a full table",
@@ -37,15 +44,12 @@ def full_table():
 def full_lists():
     # As above, with every list, text and set of included columns as large as it may be too. Here
     # the first conditions tell the indexes apart. README.md gives the time if only the last do.
-    columns = [f"c{i:0127}" for i in range(96)]
-    texts = ", ".join(f"'{i:0127}'''" for i in range(32))
-    start = f"t {','.join(columns[:32])} include {','.join(columns[32:])} unique where n"
-    end = "".join(f" and {c} {'not ' * (i % 2)}in ({texts})" for i, c in enumerate(columns[:31]))
+    start = f"t {KEYS} include {INCLUDED} unique where n"
     narrow = [f"i{i}" for i in range(999)]
     expect(
         "full lists",
-        [f"index {name} {start} = '{name}'{end}" for name in narrow]
-        + [f"index wide {start} <> ''{end}", "covers wide i0", "plan", "check wide"]
+        [f"index {name} {start} = '{name}'{AND_LISTS}" for name in narrow]
+        + [f"index wide {start} <> ''{AND_LISTS}", "covers wide i0", "plan", "check wide"]
         + [f"drop {' '.join(narrow)}", "list"],
         ["ok"] * 1000
         + ["path=yes unique=yes"]
@@ -57,21 +61,17 @@ def full_lists():
 def full_merges():
     # A full table of the largest indexes is merged into its first, which gains 64 columns. Only the
     # last index enforces the others, so each merge searches the whole table.
-    columns = [f"c{i:0127}" for i in range(97)]
-    keys, included = ",".join(columns[:32]), ",".join(columns[32:96])
-    texts = ", ".join(f"'{i:0127}'''" for i in range(32))
-    end = "".join(f" and {c} {'not ' * (i % 2)}in ({texts})" for i, c in enumerate(columns[:31]))
     first, *narrow, last = [f"i{i:0127}" for i in range(1000)]
     expect(
         "full merges",
-        [f"index {first} t {keys} where n <> ''{end}"]
+        [f"index {first} t {KEYS} where n <> ''{AND_LISTS}"]
         + [
-            f"index {name} t {keys} include {included} unique where n = '{name}'{end}"
+            f"index {name} t {KEYS} include {INCLUDED} unique where n = '{name}'{AND_LISTS}"
             for name in narrow
         ]
-        + [f"index {last} t {keys} unique where n <> ''{end}"]
+        + [f"index {last} t {KEYS} unique where n <> ''{AND_LISTS}"]
         + [f"merge {first} {name}" for name in narrow + [last]]
-        + [f"index extra t {keys} include {columns[96]} where n <> ''{end}"]
+        + [f"index extra t {KEYS} include {COLUMNS[96]} where n <> ''{AND_LISTS}"]
         + [f"merge {first} extra", "list"],
         ["ok"] * 1000
         + ["merged 64"]
