@@ -150,57 +150,100 @@ const spellings: List<Text> = [
 type Name = Int where 0 <= it < 10
 type Bound = Int where -999_999_999_999_999_999 <= it <= 999_999_999_999_999_999
 
-type WrittenValue = number(Bound) | boolean(Bool) | text(Text)
+fn is_control(byte: u8) -> Bool { byte < ' ' or byte == 127 }
 
-fn text_and_value(value: WrittenValue) -> (Text, Value) {
-  match value {
-    :number(n) => ("{n}", :number(n))
-    :boolean(flag) => ("{flag}", :boolean(flag))
-    :text(text) => ("'{text.replace("'", "''")}'", :text(text))
-  }
-}
+type Control = u8 where is_control(it)
+type Printable = Text where not it.bytes.any(is_control)
+type WrittenValue = number(Bound) | boolean(Bool) | text(Printable)
+type LaterValues = List<WrittenValue> where it.size <= 31
 
-test "a value that's written out reads back exactly, unless it has a control character" (
-  written: WrittenValue,
-) {
-  (text, value) = text_and_value(written)
-  if text.bytes.any(byte => byte < ' ' or byte == 127) {
-    expect read_test("= {text}") fails :malformed
-    return
-  }
-
-  expect read_test("= {text}")
-    == if value is :number(n) { Test.compare(:equal, n) } else { Test.one_of([value]) }
-  expect read_test("<> {text}") == :none_of([value])
-  expect read_test("in ({text},{text})") == :one_of([value, value])
-  expect read_test("not in ( {text} ) and m = {text}") == :none_of([value])
-}
+// A list has values of one kind, so the later ones that aren't of the first's kind are left out.
+type WrittenList { first: WrittenValue, later: LaterValues, has_blanks: Bool }
 
 type WrittenTest =
-  | equal(Bound)
+  | equal(WrittenValue)
+  | unequal(WrittenValue)
   | below(Bound)
   | at_most(Bound)
   | above(Bound)
   | at_least(Bound)
+  | one_of(WrittenList)
+  | none_of(WrittenList)
   | null
   | not_null
 
-fn text_and_meaning(test: WrittenTest) -> (Text, Test) {
-  match test {
-    :equal(n) => ("= {n}", :compare(:equal, n))
+fn quoted(text: Str) -> Text { "'{text.replace("'", "''")}'" }
+
+fn WrittenValue.text_and_meaning(self) -> (Text, Value) {
+  match self {
+    :number(n) => ("{n}", :number(n))
+    :boolean(flag) => ("{flag}", :boolean(flag))
+    :text(text) => (quoted(text), :text(text))
+  }
+}
+
+fn WrittenValue.has_kind_of(self, other: WrittenValue) -> Bool {
+  (self, other) is (:number(_), :number(_)) | (:boolean(_), :boolean(_)) | (:text(_), :text(_))
+}
+
+fn WrittenList.text_and_meaning(self) -> (Text, List<Value>) {
+  written = [@first] + @later.filter(value => value.has_kind_of(@first))
+  items = written.map(value => value.text_and_meaning())
+  blank = if @has_blanks { " " } else { "" }
+  inside = items.map(((text, _)) => "{blank}{text}{blank}").join(",")
+  ("({inside})", items.map(((_, value)) => value))
+}
+
+fn WrittenTest.text_and_meaning(self) -> (Text, Test) {
+  match self {
+    :equal(written) => {
+      (text, value) = written.text_and_meaning()
+      ("= {text}", if value is :number(n) { :compare(:equal, n) } else { :one_of([value]) })
+    }
+    :unequal(written) => {
+      (text, value) = written.text_and_meaning()
+      ("<> {text}", :none_of([value]))
+    }
     :below(n) => ("< {n}", :compare(:below, n))
     :at_most(n) => ("<= {n}", :compare(:at_most, n))
     :above(n) => ("> {n}", :compare(:above, n))
     :at_least(n) => (">= {n}", :compare(:at_least, n))
+    :one_of(list) => {
+      (text, values) = list.text_and_meaning()
+      ("in {text}", :one_of(values))
+    }
+    :none_of(list) => {
+      (text, values) = list.text_and_meaning()
+      ("not in {text}", :none_of(values))
+    }
     :null => ("is null", :is_null)
     :not_null => ("is not null", :is_not_null)
   }
+}
+
+test "a value that's written out reads back exactly, alone or in a list" (value: WrittenValue) {
+  all: List<WrittenTest> = [
+    :equal(value),
+    :unequal(value),
+    :one_of(WrittenList { first: value, later: [value], has_blanks: false }),
+    :none_of(WrittenList { first: value, later: [], has_blanks: true }),
+  ]
+  for written in all {
+    (text, test) = written.text_and_meaning()
+    expect read_test(text) == test
+    expect read_test("{text} and m {text}") == test
+  }
+}
+
+test "a control character anywhere in a text is malformed" (start: Text, byte: Control, end: Text) {
+  expect read_test("= " + quoted("{start}{Char(byte)}{end}")) fails :malformed
 }
 
 test "an index that's written out reads back exactly" (
   name: Name,
   table: Name,
   keys: List<(Name, Bool)>,
+  included: List<Name>,
   is_unique: Bool,
   is_pinned: Bool,
   tests: List<(Name, WrittenTest)>,
@@ -220,10 +263,12 @@ test "an index that's written out reads back exactly" (
     index.keys.push(Key { column, direction: if is_descending { :descending } else { :ascending } })
   }
 
+  index.included = Set.of(included.map(column => spellings[column]))
+  if not included.is_empty() { line += " include {index.included.keys().join(",")}" }
   if is_unique { line += " unique" }
   if is_pinned { line += " pinned" }
   for at, (column, written) in tests {
-    (text, test) = text_and_meaning(written)
+    (text, test) = written.text_and_meaning()
     line += " {if at == 0 { "where" } else { "and" }} {spellings[column]} {text}"
     conditions.push(Condition { column: spellings[column], test })
   }
