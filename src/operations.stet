@@ -20,28 +20,33 @@ const value_ends = ascii_set(" \t,)")
 // rest of the line may yet be missing a word or be malformed.
 type Words { rest: Str, is_past_limit: Bool = false }
 
-fn Words.peek(self) -> Str? {
-  start = @rest.skip(0, blanks)
-  word = @rest[start..]
-  if word.is_empty() { none } else { word[..word.find_in(blanks) else word.size] }
+fn Words.skip_blanks(edit self) { @rest = @rest[@rest.skip(0, blanks)..] }
+
+// Moves to the start of the next word, and returns it without reading past it.
+fn Words.peek(edit self) -> Str? {
+  @skip_blanks()
+  if @rest.is_empty() { none } else { @rest[..@rest.find_in(blanks) else @rest.size] }
 }
 
 fn Words.next(edit self) -> Str {
   word = @peek() else fail Problem.missing
-  @rest = @rest[@rest.skip(0, blanks) + word.size..]
+  @rest = @rest[word.size..]
   word
 }
 
 // Reads the next word only if it's this keyword.
-fn Words.accept(edit self, keyword: Str) -> Bool { @peek() == keyword and @next() == keyword }
+fn Words.accept(edit self, keyword: Str) -> Bool {
+  word = @peek() else return false
+  if word != keyword { return false }
+  @rest = @rest[word.size..]
+  true
+}
 
 // Reads this mark only if it comes next, with no blank before it.
 fn Words.accept_mark(edit self, mark: Str) -> Bool {
   @rest = @rest.strip_prefix(mark) else return false
   true
 }
-
-fn Words.skip_blanks(edit self) { @rest = @rest[@rest.skip(0, blanks)..] }
 
 // A word that may hold blanks is read a piece at a time, between these two calls.
 fn Words.start_word(edit self) {
@@ -62,7 +67,7 @@ fn Words.names(edit self) -> List<Text> {
   names
 }
 
-fn Words.end(self) {
+fn Words.end(edit self) {
   if @peek() is not none { fail Problem.malformed }
   if @is_past_limit { fail Problem.limit }
 }
@@ -74,7 +79,9 @@ fn as_name(word: Str) -> Str {
 
 // Returns none for a blank line or a comment.
 pub fn parse(line: [u8]) -> Operation? {
-  if (try line.get(line.skip(0, blanks))) == '#' { return none }
+  // A comment may hold any bytes, so it has to be found before the line is read as UTF-8.
+  first_byte = line.get(line.skip(0, blanks))
+  if first_byte is none | some('#') { return none }
 
   // Bad bytes spoil the word that they're in. Replacing them would make different texts equal.
   var words = Words { rest: line.utf8() else fail Problem.malformed }
@@ -100,10 +107,7 @@ fn parse_index(edit words: Words) -> Index {
   included = if words.accept("include") { parse_included(words.next(), keys) } else { Set<Text>() }
   is_unique = words.accept("unique")
   is_pinned = words.accept("pinned")
-  var conditions = List<Condition>()
-  while words.accept(if conditions.is_empty() { "where" } else { "and" }) {
-    conditions.push(Condition { column: words.name(), test: parse_test(edit words) })
-  }
+  conditions = if words.accept("where") { parse_conditions(edit words) } else { List<Condition>() }
 
   // A list that's too long has to be refused first, or each later condition would go through it.
   words.end()
@@ -137,6 +141,14 @@ fn parse_included(word: Str, keys: [Key]) -> Set<Text> {
   included
 }
 
+fn parse_conditions(edit words: Words) -> List<Condition> {
+  var conditions = List<Condition>()
+  loop {
+    conditions.push(Condition { column: words.name(), test: parse_test(edit words) })
+    if not words.accept("and") { return conditions }
+  }
+}
+
 fn parse_test(edit words: Words) -> Test {
   if words.accept("is") {
     is_negated = words.accept("not")
@@ -164,11 +176,14 @@ fn parse_test(edit words: Words) -> Test {
 
 fn parse_list(edit words: Words) -> List<Value> {
   words.start_word()
+  if not words.accept_mark("(") { fail Problem.malformed }
+
   var values = List<Value>()
-  while words.accept_mark(if values.is_empty() { "(" } else { "," }) {
+  loop {
     words.skip_blanks()
     values.push(parse_value(edit words))
     words.skip_blanks()
+    if not words.accept_mark(",") { break }
   }
 
   if not (words.accept_mark(")") and problems.is_list(values)) { fail Problem.malformed }
