@@ -176,7 +176,7 @@ pub fn list(catalog: Catalog) -> List<Text> {
 
 pub type Answer = yes | no(Mismatch)
 
-// There's no answer about uniqueness if the covered index isn't unique.
+// There's no answer about uniqueness if b isn't unique.
 pub type Coverage = compared(path: Answer, uniqueness: Answer?) | failed(Problem)
 
 // Each answer is yes exactly when a serves or enforces b, and otherwise names the first failed
@@ -190,25 +190,27 @@ pub spec fn compares(coverage: Coverage, a: Index, b: Index) -> Bool {
     and (if uniqueness is some(:no(failed)) { why_not_enforces(a, b) == failed })
 }
 
-// Says whether the index named a serves and enforces the one named b.
-pub fn covers(catalog: Catalog, a: Str, b: Str) -> Coverage {
+// Says whether index a serves and enforces index b.
+pub fn covers(catalog: Catalog, a_name: Str, b_name: Str) -> Coverage {
   claim terminates
-  claim (result is :failed(_)) == not (catalog.has(a) and catalog.has(b))
-  claim if result is :failed(problem) { problem == why_not_found([a, b]) }
-  claim every cover in catalog.indexes() {
-    every covered in catalog.indexes() {
-      if cover.name == a and covered.name == b { compares(result, cover, covered) }
+  claim (result is :failed(_)) == not (catalog.has(a_name) and catalog.has(b_name))
+  claim if result is :failed(problem) { problem == why_not_found([a_name, b_name]) }
+  claim every a in catalog.indexes() {
+    every b in catalog.indexes() {
+      if a.name == a_name and b.name == b_name { compares(result, a, b) }
     }
   }
 
   proof filled_has_just_the_slots(catalog.slots)
-  (some(a_slot), some(b_slot)) = (catalog.slot_by_name.get(a), catalog.slot_by_name.get(b))
-    else return :failed(lookup_problem([a, b]))
+  (some(a_slot), some(b_slot)) = (
+    catalog.slot_by_name.get(a_name),
+    catalog.slot_by_name.get(b_name),
+  ) else return :failed(lookup_problem([a_name, b_name]))
 
-  (cover, covered) = (catalog.index_at(a_slot), catalog.index_at(b_slot))
+  (a, b) = (catalog.index_at(a_slot), catalog.index_at(b_slot))
   :compared(
-    answer(path_mismatch(cover, covered)),
-    if covered.is_unique { answer(unique_mismatch(cover, covered)) } else { none },
+    answer(path_mismatch(a, b)),
+    if b.is_unique { answer(unique_mismatch(a, b)) } else { none },
   )
 }
 
@@ -435,24 +437,24 @@ pub spec fn is_kept(pinned: Index, indexes: [Index]) -> Bool {
   }
 }
 
-// Returns the catalog in which the index named a has taken in the one named b (R10), or else the
-// same catalog and why not (R11).
-pub fn merge(take catalog: Catalog, a: Str, b: Str) -> (Catalog, MergeOutcome) {
+// Returns the catalog in which index a has taken in index b (R10), or else the same catalog and why
+// not (R11).
+pub fn merge(take catalog: Catalog, a_name: Str, b_name: Str) -> (Catalog, MergeOutcome) {
   spec before = (old catalog).indexes()
   spec after = result.0.indexes()
 
   claim terminates
-  claim if a == b {
+  claim if a_name == b_name {
     result.1 is :failed(:malformed)
-  } else if not ((old catalog).has(a) and (old catalog).has(b)) {
-    result.1 == :failed(why_not_found([a, b]))
+  } else if not ((old catalog).has(a_name) and (old catalog).has(b_name)) {
+    result.1 == :failed(why_not_found([a_name, b_name]))
   }
 
   // R11
-  claim every target in before {
-    every source in before {
-      if target.name == a and source.name == b and a != b {
-        is_outcome_of_merge(result.1, target, source, before)
+  claim every a in before {
+    every b in before {
+      if a.name == a_name and b.name == b_name and a_name != b_name {
+        is_outcome_of_merge(result.1, a, b, before)
       }
     }
   }
@@ -460,15 +462,19 @@ pub fn merge(take catalog: Catalog, a: Str, b: Str) -> (Catalog, MergeOutcome) {
   // R10 and P7
   claim if result.1 is :merged(_) {
     any wider in after {
-      wider.name == a and identical(after, replaced(before, wider).filter(index => index.name != b))
+      wider.name == a_name
+        and identical(after, replaced(before, wider).filter(index => index.name != b_name))
     }
   }
 
   claim every wider in after {
-    every target in before {
-      every source in before {
-        if result.1 is :merged(_) and wider.name == a and target.name == a and source.name == b {
-          is_widened(wider, target, source) and holds_just_both(wider, target, source)
+    every a in before {
+      every b in before {
+        if result.1 is :merged(_)
+            and wider.name == a_name
+            and a.name == a_name
+            and b.name == b_name {
+          is_widened(wider, a, b) and holds_just_both(wider, a, b)
         }
       }
     }
@@ -484,31 +490,33 @@ pub fn merge(take catalog: Catalog, a: Str, b: Str) -> (Catalog, MergeOutcome) {
   }
 
   proof filled_has_just_the_slots(catalog.slots)
-  if a == b { return (catalog, :failed(:malformed)) }
-  (some(a_slot), some(b_slot)) = (catalog.slot_by_name.get(a), catalog.slot_by_name.get(b))
-    else return (catalog, :failed(lookup_problem([a, b])))
+  if a_name == b_name { return (catalog, :failed(:malformed)) }
+  (some(a_slot), some(b_slot)) = (
+    catalog.slot_by_name.get(a_name),
+    catalog.slot_by_name.get(b_name),
+  ) else return (catalog, :failed(lookup_problem([a_name, b_name])))
 
   // Once it's widened, a can't fail R3's test of included columns.
-  (target, source) = (catalog.index_at(a_slot), catalog.index_at(b_slot))
-  wider = widened(target, source)
-  if path_mismatch(wider, source) is some(test) { return (catalog, :unfit(test)) }
+  (a, b) = (catalog.index_at(a_slot), catalog.index_at(b_slot))
+  wider = widened(a, b)
+  if path_mismatch(wider, b) is some(test) { return (catalog, :unfit(test)) }
   if wider.included.size > problems.max_included { return (catalog, :failed(:limit)) }
 
   // The wider index takes over b's path, but that alone saves neither a pin nor a constraint.
-  if source.is_pinned { return (catalog, :unsafe(:pinned)) }
-  if source.is_unique and catalog.stand_in(:enforce, source, Set.of([b_slot])) is none {
+  if b.is_pinned { return (catalog, :unsafe(:pinned)) }
+  if b.is_unique and catalog.stand_in(:enforce, b, Set.of([b_slot])) is none {
     return (catalog, :unsafe(:unique))
   }
 
   prove every index in before {
-    (if index.name == a { identical(index, target) })
-      and if index.name == b { identical(index, source) }
+    (if index.name == a_name { identical(index, a) })
+      and if index.name == b_name { identical(index, b) }
   }
 
-  proof merging_loses_nothing(before, target, source, wider)
-  gained = wider.included.size - target.included.size
+  proof merging_loses_nothing(before, a, b, wider)
+  gained = wider.included.size - a.included.size
   catalog.put(a_slot, wider)
-  _ = catalog.remove(b)
+  _ = catalog.remove(b_name)
   (compacted(catalog), :merged(gained))
 }
 

@@ -1,4 +1,5 @@
-// Indexes, and when one can stand in for another (R3 and R4).
+// Indexes, when one can stand in for another (R3 and R4), and how one takes in another (R10). As in
+// the spec, a is always the index that stands in, and b the one that it stands in for.
 
 import ./predicates { Predicate, Row, entails, implies, satisfies }
 
@@ -43,6 +44,13 @@ spec fn holds_included_of(a: Index, b: Index) -> Bool {
 
 pub spec fn holds(index: Index, column: Text) -> Bool {
   index.included.has(column) or any key in index.keys { key.column == column }
+}
+
+// A query that b could answer without reading its table can be answered by a in the same way.
+pub spec fn holds_all_of(a: Index, b: Index) -> Bool {
+  every column: Text {
+    if holds(b, column) { holds(a, column) }
+  }
 }
 
 pub spec fn why_not_serves(a: Index, b: Index) -> Mismatch? {
@@ -112,6 +120,38 @@ pub fn unique_mismatch(a: Index, b: Index) -> Mismatch? {
   none
 }
 
+// Whatever stands in for an index also stands in for all that the index stood in for. This is why a
+// later drop can't undo the safety of an earlier one.
+pub proof fn serving_is_transitive(a: Index, b: Index, c: Index) {
+  claim if serves(a, b) and serves(b, c) { serves(a, c) }
+}
+
+pub proof fn enforcing_is_transitive(a: Index, b: Index, c: Index) {
+  claim if enforces(a, b) and enforces(b, c) { enforces(a, c) }
+}
+
+// So wherever an index is proved to be served, as after a drop, it hasn't lost a column either.
+pub proof fn server_holds_every_column(a: Index, b: Index) {
+  claim if serves(a, b) { holds_all_of(a, b) }
+}
+
+// R1: the index doesn't let its table hold both of these rows.
+pub spec fn forbids(index: Index, first: Row, second: Row) -> Bool {
+  index.is_unique
+    and satisfies(first, index.predicate.conditions)
+    and satisfies(second, index.predicate.conditions)
+    and every key in index.keys {
+      first.cell(key.column) is not :null and first.cell(key.column) == second.cell(key.column)
+    }
+}
+
+// Relying on an enforcer never lets in a pair of rows that the enforced index kept out.
+pub proof fn enforcer_admits_no_duplicates(a: Index, b: Index, first: Row, second: Row) {
+  claim if enforces(a, b) and forbids(b, first, second) { forbids(a, first, second) }
+}
+
+// The rest of this file is about merging b into a.
+
 // R11: the first test of R3, apart from `include`, that a fails for b.
 pub spec fn why_unfit(a: Index, b: Index) -> Mismatch? {
   if a.table != b.table { return :table }
@@ -146,6 +186,7 @@ pub spec fn holds_just_both(wider: Index, a: Index, b: Index) -> Bool {
   }
 }
 
+// How many columns a gains from b.
 pub spec fn gain(a: Index, b: Index) -> Int {
   b.included.keys().count(column => not holds(a, column))
 }
@@ -171,41 +212,4 @@ pub fn widened(take a: Index, b: Index) -> Index {
   }
 
   a
-}
-
-// Whatever stands in for an index also stands in for all that the index stood in for. This is why a
-// later drop can't undo the safety of an earlier one.
-pub proof fn serving_is_transitive(a: Index, b: Index, c: Index) {
-  claim if serves(a, b) and serves(b, c) { serves(a, c) }
-}
-
-pub proof fn enforcing_is_transitive(a: Index, b: Index, c: Index) {
-  claim if enforces(a, b) and enforces(b, c) { enforces(a, c) }
-}
-
-// A query that b could answer without reading its table can be answered by a in the same way.
-pub spec fn holds_all_of(a: Index, b: Index) -> Bool {
-  every column: Text {
-    if holds(b, column) { holds(a, column) }
-  }
-}
-
-// So wherever an index is proved to be served, as after a drop, it hasn't lost a column either.
-pub proof fn server_holds_every_column(a: Index, b: Index) {
-  claim if serves(a, b) { holds_all_of(a, b) }
-}
-
-// R1: the index doesn't let its table hold both of these rows.
-pub spec fn forbids(index: Index, first: Row, second: Row) -> Bool {
-  index.is_unique
-    and satisfies(first, index.predicate.conditions)
-    and satisfies(second, index.predicate.conditions)
-    and every key in index.keys {
-      first.cell(key.column) is not :null and first.cell(key.column) == second.cell(key.column)
-    }
-}
-
-// Relying on an enforcer never lets in a pair of rows that the enforced index kept out.
-pub proof fn enforcer_admits_no_duplicates(a: Index, b: Index, first: Row, second: Row) {
-  claim if enforces(a, b) and forbids(b, first, second) { forbids(a, first, second) }
 }
