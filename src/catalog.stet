@@ -323,9 +323,24 @@ fn Catalog.fault(self, member: Index, members: Set<Size>) -> Fault? {
   claim (result is none) == can_go(@slots, member, members)
   claim result == fault_by_slots(@slots, member, members)
 
-  if member.is_pinned { return :pinned }
-  if @stand_in(:serve, member, members) is none { return :path }
-  if member.is_unique and @stand_in(:enforce, member, members) is none { return :unique }
+  removal_fault(member, duty => @stand_in(duty, member, members) is not none)
+}
+
+// The same for an index that goes alone and is known to be served, as b is in a merge.
+fn Catalog.fault_once_served(self, slot: Size) -> Fault? {
+  proved require slot < @slots.size and @slots[slot] is not none
+  claim result == fault_of_served(@index_at(slot), @indexes())
+
+  proof filled_has_just_the_slots(@slots)
+  index = @index_at(slot)
+  removal_fault(index, duty => duty is :serve or @stand_in(duty, index, Set.of([slot])) is not none)
+}
+
+// R6: the first reason that an index can't go, given which of its duties another would take over.
+fn removal_fault(index: Index, is_taken_over: fn(Duty) -> Bool) -> Fault? {
+  if index.is_pinned { return :pinned }
+  if not is_taken_over(:serve) { return :path }
+  if index.is_unique and not is_taken_over(:enforce) { return :unique }
   none
 }
 
@@ -501,18 +516,14 @@ pub fn merge(take catalog: Catalog, a_name: Str, b_name: Str) -> (Catalog, Merge
   wider = widened(a, b)
   if path_mismatch(wider, b) is some(test) { return (catalog, :unfit(test)) }
   if wider.included.size > problems.max_included { return (catalog, :failed(:limit)) }
-
-  // The wider index takes over b's path, but that alone saves neither a pin nor a constraint.
-  if b.is_pinned { return (catalog, :unsafe(:pinned)) }
-  if b.is_unique and catalog.stand_in(:enforce, b, Set.of([b_slot])) is none {
-    return (catalog, :unsafe(:unique))
-  }
+  if catalog.fault_once_served(b_slot) is some(fault) { return (catalog, :unsafe(fault)) }
 
   prove every index in before {
     (if index.name == a_name { identical(index, a) })
       and if index.name == b_name { identical(index, b) }
   }
 
+  proof widening_stays_valid(wider, a, b)
   proof merging_loses_nothing(before, a, b, wider)
   gained = wider.included.size - a.included.size
   catalog.put(a_slot, wider)

@@ -229,6 +229,21 @@ proof fn cover_passes_on(before: [Index], after: [Index]) {
   claim keeps_cover(before, after)
 }
 
+spec fn fault_of_served(b: Index, indexes: [Index]) -> Fault? {
+  if b.is_pinned { return :pinned }
+  if b.is_unique and not any other in indexes { other.name != b.name and enforces(other, b) } {
+    return :unique
+  }
+
+  none
+}
+
+// The number of included columns is all that widening can take past a form or a limit.
+proof fn widening_stays_valid(wider: Index, a: Index, b: Index) {
+  require is_valid(a), is_valid(b), is_widened(wider, a, b), wider.included.size <= 64
+  claim is_valid(wider)
+}
+
 // The wider index takes over from both of the others, and the rest stay as they were.
 proof fn merging_loses_nothing(before: [Index], a: Index, b: Index, wider: Index) {
   spec after = replaced(before, wider).filter(index => index.name != b.name)
