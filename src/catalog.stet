@@ -10,55 +10,8 @@ import ./indexes {
 import ./predicates { is_satisfiable }
 import ./problems { Problem, has_name_form, is_well_formed, is_within_limits }
 
-part catalog/slots
+part catalog/rules, catalog/slots
 part proofs/catalog
-
-spec fn is_valid(index: Index) -> Bool {
-  is_well_formed(index) and is_within_limits(index) and is_satisfiable(index.predicate)
-}
-
-pub spec fn Catalog.has(self, name: Str) -> Bool {
-  any index in @indexes() { index.name == name }
-}
-
-pub spec fn Catalog.knows(self, names: [Text]) -> Bool {
-  every name in names { @has(name) }
-}
-
-// R5 and R6
-pub spec fn is_safe(indexes: [Index], names: [Text]) -> Bool {
-  every member in indexes {
-    if names.has(member.name) {
-      not member.is_pinned
-        and (any other in indexes { not names.has(other.name) and serves(other, member) })
-        and (not member.is_unique
-          or any other in indexes { not names.has(other.name) and enforces(other, member) })
-    }
-  }
-}
-
-// One of these indexes serves this one and, if it's unique, one enforces it.
-pub spec fn is_covered(index: Index, indexes: [Index]) -> Bool {
-  (any other in indexes { serves(other, index) })
-    and (not index.is_unique or any other in indexes { enforces(other, index) })
-}
-
-// No path or constraint is lost, even that of an index which was dropped long ago.
-pub spec fn keeps_cover(before: [Index], after: [Index]) -> Bool {
-  every index: Index {
-    if is_covered(index, before) { is_covered(index, after) }
-  }
-}
-
-// The first of the spec's failures that applies to adding this index, if any does.
-pub spec fn why_refused(index: Index, indexes: [Index]) -> Problem? {
-  if not is_well_formed(index) { return :malformed }
-  if not is_within_limits(index) { return :limit }
-  if indexes.count(other => other.table == index.table) >= 1000 { return :limit }
-  if any other in indexes { other.name == index.name } { return :duplicate }
-  if not is_satisfiable(index.predicate) { return :contradiction }
-  none
-}
 
 // Returns the catalog with the index at its end, or else the same catalog and what's wrong.
 pub fn add(take catalog: Catalog, take index: Index) -> (Catalog, Problem?) {
@@ -112,17 +65,6 @@ pub type Answer = yes | no(Mismatch)
 // There's no answer about uniqueness if b isn't unique.
 pub type Coverage = compared(path: Answer, uniqueness: Answer?) | failed(Problem)
 
-// Each answer is yes exactly when a serves or enforces b, and otherwise names the first failed
-// test.
-pub spec fn compares(coverage: Coverage, a: Index, b: Index) -> Bool {
-  coverage is :compared(path, uniqueness)
-    and (path is :yes) == serves(a, b)
-    and (if path is :no(test) { why_not_serves(a, b) == test })
-    and (uniqueness is not none) == b.is_unique
-    and (uniqueness is some(:yes)) == (b.is_unique and enforces(a, b))
-    and (if uniqueness is some(:no(failed)) { why_not_enforces(a, b) == failed })
-}
-
 // Says whether index a serves and enforces index b.
 pub fn covers(catalog: Catalog, a_name: Str, b_name: Str) -> Coverage {
   claim terminates
@@ -151,43 +93,12 @@ fn answer(mismatch: Mismatch?) -> Answer {
   if mismatch is some(test) { :no(test) } else { :yes }
 }
 
-// The first of the spec's failures that applies to some names that aren't all in the catalog.
-pub spec fn why_not_found(names: [Str]) -> Problem {
-  if any name in names { not has_name_form(name) } { return :malformed }
-  if any name in names { name.size > 128 } { return :limit }
-  :unknown
-}
-
 // The names in a catalog are all valid, so forms only need checking once a lookup has failed.
 fn lookup_problem(names: [Str]) -> Problem { problems.in_names(names) else :unknown }
 
 // Why a member of a set can't be removed.
 pub type Fault = pinned | path | unique
 pub type Verdict = safe | unsafe(name: Text, fault: Fault) | failed(Problem)
-
-// R6: the first reason, if any, that keeps a member of this set from going.
-pub spec fn fault_of(member: Index, indexes: [Index], names: [Text]) -> Fault? {
-  if member.is_pinned { return :pinned }
-  if not any other in indexes { not names.has(other.name) and serves(other, member) } {
-    return :path
-  }
-
-  if member.is_unique
-      and not any other in indexes { not names.has(other.name) and enforces(other, member) } {
-    return :unique
-  }
-
-  none
-}
-
-// R6: this is the first member in catalog order that has a fault, and this is its fault.
-pub spec fn is_first_fault(name: Text, fault: Fault, indexes: [Index], names: [Text]) -> Bool {
-  indexes.first_where(
-    index => names.has(index.name) and fault_of(index, indexes, names) is not none
-  ) is some(member)
-    and member.name == name
-    and fault_of(member, indexes, names) == fault
-}
 
 // Says whether the named indexes can all be removed together. Repeated names count once.
 pub fn check(catalog: Catalog, names: [Text]) -> Verdict {
@@ -251,10 +162,6 @@ fn removal_fault(index: Index, is_taken_over: fn(Duty) -> Bool) -> Fault? {
 }
 
 type Duty = serve | enforce
-
-spec fn takes_over(other: Index, duty: Duty, member: Index) -> Bool {
-  if duty is :serve { serves(other, member) } else { enforces(other, member) }
-}
 
 // Returns the slot of the first index outside the set that can take over this duty from a member.
 fn Catalog.stand_in(self, duty: Duty, member: Index, members: Set<Size>) -> Size? {
@@ -328,35 +235,6 @@ pub fn drop(take catalog: Catalog, names: [Text]) -> (Catalog, DropOutcome) {
 
 // A merge is `unfit` if a fails a test of R3 for b, and `unsafe` if they fit but b has to stay.
 pub type MergeOutcome = merged(gained: Size) | unfit(Mismatch) | unsafe(Fault) | failed(Problem)
-
-// R11: the outcome of merging b into a, when they're two of these indexes.
-pub spec fn is_outcome_of_merge(
-  outcome: MergeOutcome,
-  a: Index,
-  b: Index,
-  indexes: [Index],
-) -> Bool {
-  if why_unfit(a, b) is some(test) { return outcome == :unfit(test) }
-  if a.included.size + gain(a, b) > 64 { return outcome is :failed(:limit) }
-  if b.is_pinned { return outcome is :unsafe(:pinned) }
-  if b.is_unique and not any other in indexes { other.name != b.name and enforces(other, b) } {
-    return outcome is :unsafe(:unique)
-  }
-
-  outcome is :merged(gained) and gained == gain(a, b)
-}
-
-// The same indexes, with this one in place of its namesake.
-pub spec fn replaced(indexes: [Index], new: Index) -> [Index] {
-  indexes.map(index => if index.name == new.name { new } else { index })
-}
-
-// The pinned index is among these, and at most has gained included columns.
-pub spec fn is_kept(pinned: Index, indexes: [Index]) -> Bool {
-  any kept in indexes {
-    is_otherwise_same(kept, pinned) and holds_all_of(kept, pinned)
-  }
-}
 
 // Returns the catalog in which index a has taken in index b (R10), or else the same catalog and why
 // not (R11).
@@ -445,54 +323,6 @@ pub data Plan { removals: List<Removal>, kept: Size }
 
 // The set that's proposed, ready for check or drop.
 pub fn Plan.names(self) -> List<Text> { @removals.map(removal => removal.name) }
-
-// R7: the set once the indexes from the last back to `at` have been visited, in catalog order.
-pub spec fn chosen(indexes: [Index], at: Int) -> [Text] {
-  decreases indexes.size - at
-
-  if not (0 <= at < indexes.size) { return [] }
-  later = chosen(indexes, at + 1)
-  enlarged = [indexes[at].name] + later
-  if is_safe(indexes, enlarged) { enlarged } else { later }
-}
-
-// R8: the removal names the first kept index that serves the member and, just if that's unique, the
-// first that enforces it.
-pub spec fn names_first_stand_ins(
-  removal: Removal,
-  member: Index,
-  indexes: [Index],
-  names: [Text],
-) -> Bool {
-  first_stand_in(:serve, member, indexes, names)?.name == removal.served_by
-    and removal.enforced_by
-      == if member.is_unique {
-        first_stand_in(:enforce, member, indexes, names)?.name
-      } else {
-        none
-      }
-}
-
-spec fn first_stand_in(duty: Duty, member: Index, indexes: [Index], names: [Text]) -> Index? {
-  indexes.first_where(other => not names.has(other.name) and takes_over(other, duty, member))
-}
-
-// Someone who drops the member on the strength of these names still has its path and its
-// constraint.
-pub spec fn can_be_trusted(
-  removal: Removal,
-  member: Index,
-  indexes: [Index],
-  names: [Text],
-) -> Bool {
-  not names.has(removal.served_by)
-    and (any other in indexes { other.name == removal.served_by and serves(other, member) })
-    and if member.is_unique {
-      removal.enforced_by is some(name)
-        and not names.has(name)
-        and any other in indexes { other.name == name and enforces(other, member) }
-    }
-}
 
 // Proposes as many removals as are safe together, and prefers to keep earlier indexes (R7 and R8).
 pub fn plan(catalog: Catalog) -> Plan {
