@@ -1,6 +1,6 @@
-// The library: a catalog of indexes, and the operations on it. Every function is pure. One that
-// changes a catalog takes it and returns the next, which copies nothing unless the caller keeps the
-// old one too.
+// The library's seven operations on a catalog, in the spec's order. Each is pure. One that changes
+// a catalog takes it and returns the next, which copies nothing unless the caller keeps the old one
+// too.
 
 import ./indexes {
   Index, Mismatch, enforces, path_mismatch, serves, unique_mismatch, why_not_enforces,
@@ -10,7 +10,7 @@ import ./indexes {
 import ./predicates { is_satisfiable }
 import ./problems { Problem, has_name_form, is_well_formed, is_within_limits }
 
-part catalog/rules, catalog/slots
+part catalog/rules, catalog/slots, catalog/stand_ins
 part proofs/catalog
 
 // Returns the catalog with the index at its end, or else the same catalog and what's wrong.
@@ -47,19 +47,6 @@ fn Catalog.refusal(self, index: Index) -> Problem? {
   none
 }
 
-// Returns the names in catalog order.
-pub fn list(catalog: Catalog) -> List<Text> {
-  claim terminates
-  claim result == catalog.indexes().map(index => index.name)
-
-  var names = List<Text>()
-  for slot in catalog.slots {
-    if slot is some(index) { names.push(index.name) }
-  }
-
-  names
-}
-
 pub type Answer = yes | no(Mismatch)
 
 // There's no answer about uniqueness if b isn't unique.
@@ -93,8 +80,79 @@ fn answer(mismatch: Mismatch?) -> Answer {
   if mismatch is some(test) { :no(test) } else { :yes }
 }
 
-// The names in a catalog are all valid, so forms only need checking once a lookup has failed.
-fn lookup_problem(names: [Str]) -> Problem { problems.in_names(names) else :unknown }
+// An index to remove, and the kept ones that take over from it. Only a unique one has an enforcer.
+pub data Removal { name: Text, served_by: Text, enforced_by: Text? = none }
+
+// The removals are in catalog order. `kept` counts the other indexes.
+pub data Plan { removals: List<Removal>, kept: Size }
+
+// The set that's proposed, ready for check or drop.
+pub fn Plan.names(self) -> List<Text> { @removals.map(removal => removal.name) }
+
+// Proposes as many removals as are safe together, and prefers to keep earlier indexes (R7 and R8).
+pub fn plan(catalog: Catalog) -> Plan {
+  spec names = result.removals.map(removal => removal.name)
+
+  claim terminates
+
+  // P3
+  claim catalog.knows(names) and is_safe(catalog.indexes(), names)
+  claim every index in catalog.indexes() {
+    if not names.has(index.name) { not is_safe(catalog.indexes(), names + [index.name]) }
+  }
+
+  // R7
+  claim names == chosen(catalog.indexes(), 0)
+
+  // R8
+  claim every removal in result.removals {
+    every member in catalog.indexes() {
+      if member.name == removal.name {
+        names_first_stand_ins(removal, member, catalog.indexes(), names)
+          and can_be_trusted(removal, member, catalog.indexes(), names)
+      }
+    }
+  }
+
+  claim result.kept + result.removals.size == catalog.indexes().size
+
+  members = catalog.removable()
+  found = catalog.removals_by_slot(members)
+  var removals = List<Removal>(), kept: Size = 0
+  for at, slot in catalog.slots {
+    invariant lists_members(catalog.slots, members, at, removals.map(removal => removal.name))
+    invariant removals.map(removal => removal.name) == member_names(catalog.slots, members, 0, at)
+    invariant kept + removals.size == filled(catalog.slots[..at]).size
+
+    if found.get(at) is some(removal) {
+      removals.push(removal)
+    } else if slot is not none {
+      kept += 1
+    }
+  }
+
+  proof plan_by_slots(catalog.slots, members, removals.map(removal => removal.name))
+  proof stand_ins_by_slots(
+    catalog.slots,
+    catalog.slot_by_name,
+    members,
+    removals,
+    removals.map(removal => removal.name),
+  )
+  proof chosen_by_slots(catalog.slots, catalog.slot_by_name, members, 0)
+  Plan { removals, kept }
+}
+
+// A whole plan can be dropped at once, and then a second plan finds nothing more.
+pub proof fn one_plan_is_enough(catalog: Catalog) {
+  spec names = plan(catalog).names()
+  spec dropped = drop(catalog, names)
+  spec again = plan(dropped.0).removals.map(removal => removal.name)
+
+  claim dropped.1 is :dropped(_) and again.size == 0
+
+  if again.first() is some(name) { safe_in_turn(catalog.indexes(), names, again, name) }
+}
 
 // Why a member of a set can't be removed.
 pub type Fault = pinned | path | unique
@@ -133,55 +191,6 @@ pub fn check(catalog: Catalog, names: [Text]) -> Verdict {
   (slot, fault) = earliest else return :safe
   proof first_fault_by_slots(catalog.slots, members, names, slot, fault)
   :unsafe(catalog.index_at(slot).name, fault)
-}
-
-// Returns the first reason of R6 that keeps this member from going with the others.
-fn Catalog.fault(self, member: Index, members: Set<Size>) -> Fault? {
-  claim (result is none) == can_go(@slots, member, members)
-  claim result == fault_by_slots(@slots, member, members)
-
-  removal_fault(member, duty => @stand_in(duty, member, members) is not none)
-}
-
-// The same for an index that goes alone and is known to be served, as b is in a merge.
-fn Catalog.fault_once_served(self, slot: Size) -> Fault? {
-  proved require slot < @slots.size and @slots[slot] is not none
-  claim result == fault_of_served(@index_at(slot), @indexes())
-
-  proof filled_has_just_the_slots(@slots)
-  index = @index_at(slot)
-  removal_fault(index, duty => duty is :serve or @stand_in(duty, index, Set.of([slot])) is not none)
-}
-
-// R6: the first reason that an index can't go, given which of its duties another would take over.
-fn removal_fault(index: Index, is_taken_over: fn(Duty) -> Bool) -> Fault? {
-  if index.is_pinned { return :pinned }
-  if not is_taken_over(:serve) { return :path }
-  if index.is_unique and not is_taken_over(:enforce) { return :unique }
-  none
-}
-
-type Duty = serve | enforce
-
-// Returns the slot of the first index outside the set that can take over this duty from a member.
-fn Catalog.stand_in(self, duty: Duty, member: Index, members: Set<Size>) -> Size? {
-  claim (result is not none) == has_stand_in(@slots, duty, member, members)
-  claim if result is some(slot) { is_first_stand_in(@slots, slot, duty, member, members) }
-
-  candidates = try @slots_by_table.get(member.table)
-  for at, slot in candidates {
-    invariant every done in candidates[..at] { not stands_in(@slots, done, duty, member, members) }
-
-    if members.has(slot) { continue }
-    mismatch = match duty {
-      :serve => path_mismatch(@index_at(slot), member)
-      :enforce => unique_mismatch(@index_at(slot), member)
-    }
-
-    if mismatch is none { return slot }
-  }
-
-  none
 }
 
 pub type DropOutcome = dropped(count: Size) | unsafe(name: Text, fault: Fault) | failed(Problem)
@@ -315,163 +324,18 @@ pub fn merge(take catalog: Catalog, a_name: Str, b_name: Str) -> (Catalog, Merge
   (compacted(catalog), :merged(gained))
 }
 
-// An index to remove, and the kept ones that take over from it. Only a unique one has an enforcer.
-pub data Removal { name: Text, served_by: Text, enforced_by: Text? = none }
-
-// The removals are in catalog order. `kept` counts the other indexes.
-pub data Plan { removals: List<Removal>, kept: Size }
-
-// The set that's proposed, ready for check or drop.
-pub fn Plan.names(self) -> List<Text> { @removals.map(removal => removal.name) }
-
-// Proposes as many removals as are safe together, and prefers to keep earlier indexes (R7 and R8).
-pub fn plan(catalog: Catalog) -> Plan {
-  spec names = result.removals.map(removal => removal.name)
-
+// Returns the names in catalog order.
+pub fn list(catalog: Catalog) -> List<Text> {
   claim terminates
+  claim result == catalog.indexes().map(index => index.name)
 
-  // P3
-  claim catalog.knows(names) and is_safe(catalog.indexes(), names)
-  claim every index in catalog.indexes() {
-    if not names.has(index.name) { not is_safe(catalog.indexes(), names + [index.name]) }
+  var names = List<Text>()
+  for slot in catalog.slots {
+    if slot is some(index) { names.push(index.name) }
   }
 
-  // R7
-  claim names == chosen(catalog.indexes(), 0)
-
-  // R8
-  claim every removal in result.removals {
-    every member in catalog.indexes() {
-      if member.name == removal.name {
-        names_first_stand_ins(removal, member, catalog.indexes(), names)
-          and can_be_trusted(removal, member, catalog.indexes(), names)
-      }
-    }
-  }
-
-  claim result.kept + result.removals.size == catalog.indexes().size
-
-  members = catalog.removable()
-  found = catalog.removals_by_slot(members)
-  var removals = List<Removal>(), kept: Size = 0
-  for at, slot in catalog.slots {
-    invariant lists_members(catalog.slots, members, at, removals.map(removal => removal.name))
-    invariant removals.map(removal => removal.name) == member_names(catalog.slots, members, 0, at)
-    invariant kept + removals.size == filled(catalog.slots[..at]).size
-
-    if found.get(at) is some(removal) {
-      removals.push(removal)
-    } else if slot is not none {
-      kept += 1
-    }
-  }
-
-  proof plan_by_slots(catalog.slots, members, removals.map(removal => removal.name))
-  proof stand_ins_by_slots(
-    catalog.slots,
-    catalog.slot_by_name,
-    members,
-    removals,
-    removals.map(removal => removal.name),
-  )
-  proof chosen_by_slots(catalog.slots, catalog.slot_by_name, members, 0)
-  Plan { removals, kept }
+  names
 }
 
-// A whole plan can be dropped at once, and then a second plan finds nothing more.
-pub proof fn one_plan_is_enough(catalog: Catalog) {
-  spec names = plan(catalog).names()
-  spec dropped = drop(catalog, names)
-  spec again = plan(dropped.0).removals.map(removal => removal.name)
-
-  claim dropped.1 is :dropped(_) and again.size == 0
-
-  if again.first() is some(name) { safe_in_turn(catalog.indexes(), names, again, name) }
-}
-
-// Returns the slots that R7 puts in the set.
-fn Catalog.removable(self) -> Set<Size> {
-  claim every at in result { at < @slots.size and @slots[at] is not none }
-  claim all_can_go(@slots, result)
-  claim every at in 0..@slots.size { result.has(at) or must_stay(@slots, at, result) }
-
-  // Tables don't affect each other, so each is finished in turn, as in `grouped_by_table`.
-  var members = Set<Size>()
-  for table, _ in @slots_by_table {
-    invariant every at in members {
-      at < @slots.size and @slots[at] is some(index) and not _rest.has(index.table)
-    }
-
-    invariant all_can_go(@slots, members)
-    invariant every at, slot in @slots {
-      if slot is some(index) and not _rest.has(index.table) {
-        members.has(at) or must_stay(@slots, at, members)
-      }
-    }
-
-    @add_removable(table, edit members)
-  }
-
-  members
-}
-
-// Visits one table's indexes, from last to first. It only has to ask whether the newcomer can go:
-// serving and enforcing are transitive, so its stand-ins can take over any member that relied on
-// it.
-fn Catalog.add_removable(self, table: Text, edit members: Set<Size>) {
-  proved require @slots_by_table.has(table), all_can_go(@slots, members)
-  proved require every at in members {
-    at < @slots.size and @slots[at] is some(index) and index.table != table
-  }
-
-  claim all_can_go(@slots, members)
-  claim every at in old members { members.has(at) }
-  claim every at in members { (old members).has(at) or @slots_by_table[table].has(at) }
-  claim every at in @slots_by_table[table] { members.has(at) or must_stay(@slots, at, members) }
-
-  listed = @slots_by_table[table]
-  for at, slot in reverse listed {
-    invariant all_can_go(@slots, members)
-    invariant every member in old members { members.has(member) }
-    invariant every member in members { (old members).has(member) or listed[at..].has(member) }
-    invariant every done in listed[at..] { members.has(done) or must_stay(@slots, done, members) }
-
-    spec before = members
-    prove every member in members {
-      member > slot or (@slots[member] is some(index) and index.table != table)
-    }
-
-    members.add(slot)
-    proof stand_ins_take_over(@slots, before, members, slot)
-    proof faulty_must_stay(@slots, before, members, slot)
-    if @fault(@index_at(slot), members) is not none { members.swap_remove(slot) }
-    proof staying_lasts(@slots, before, members)
-  }
-}
-
-// Finds each member's stand-ins (R8).
-fn Catalog.removals_by_slot(self, members: Set<Size>) -> Map<Size, Removal> {
-  proved require every slot in members { slot < @slots.size and @slots[slot] is not none }
-  proved require all_can_go(@slots, members)
-  claim every slot in members { result.has(slot) }
-  claim every slot, removal in result { describes(@slots, members, slot, removal) }
-
-  var found = Map<Size, Removal>()
-  for slot in @grouped_by_table(members) {
-    member = @index_at(slot)
-    found[slot] = Removal {
-      name: member.name,
-      served_by: @stand_in_name(:serve, member, members),
-      enforced_by: if member.is_unique { @stand_in_name(:enforce, member, members) } else { none },
-    }
-  }
-
-  found
-}
-
-fn Catalog.stand_in_name(self, duty: Duty, member: Index, members: Set<Size>) -> Text {
-  proved require has_stand_in(@slots, duty, member, members)
-  claim names_first_stand_in(@slots, result, duty, member, members)
-
-  @index_at(@stand_in(duty, member, members) else panic("a safe set's members have stand-ins")).name
-}
+// The names in a catalog are all valid, so forms only need checking once a lookup has failed.
+fn lookup_problem(names: [Str]) -> Problem { problems.in_names(names) else :unknown }
