@@ -11,7 +11,7 @@ import ./predicates { is_satisfiable }
 import ./problems { Problem, has_name_form, is_well_formed, is_within_limits }
 
 part catalog/rules, catalog/slots, catalog/stand_ins
-part proofs/catalog
+part proofs/check, proofs/drop_and_merge, proofs/plan, proofs/slots
 
 // Returns the catalog with the index at its end, or else the same catalog and what's wrong.
 pub fn add(take catalog: Catalog, take index: Index) -> (Catalog, Problem?) {
