@@ -108,7 +108,7 @@ pub fn plan(catalog: Catalog) -> Plan {
   claim every removal in result.removals {
     every member in catalog.indexes() {
       if member.name == removal.name {
-        names_first_stand_ins(removal, member, catalog.indexes(), names)
+        cites_first_server_and_enforcer(removal, member, catalog.indexes(), names)
           and can_be_trusted(removal, member, catalog.indexes(), names)
       }
     }
@@ -132,7 +132,7 @@ pub fn plan(catalog: Catalog) -> Plan {
   }
 
   proof plan_by_slots(catalog.slots, members, removals.map(removal => removal.name))
-  proof stand_ins_by_slots(
+  proof every_removal_is_right(
     catalog.slots,
     catalog.slot_by_name,
     members,

@@ -103,22 +103,23 @@ spec fn takes_over(other: Index, duty: Duty, member: Index) -> Bool {
   if duty is :serve { serves(other, member) } else { enforces(other, member) }
 }
 
-spec fn first_stand_in(duty: Duty, member: Index, indexes: [Index], names: [Text]) -> Index? {
+// The first index outside the named set that takes over this duty from the member.
+spec fn first_stand_in_index(duty: Duty, member: Index, indexes: [Index], names: [Text]) -> Index? {
   indexes.first_where(other => not names.has(other.name) and takes_over(other, duty, member))
 }
 
 // R8: the removal names the first kept index that serves the member and, just if that's unique, the
 // first that enforces it.
-pub spec fn names_first_stand_ins(
+pub spec fn cites_first_server_and_enforcer(
   removal: Removal,
   member: Index,
   indexes: [Index],
   names: [Text],
 ) -> Bool {
-  first_stand_in(:serve, member, indexes, names)?.name == removal.served_by
+  first_stand_in_index(:serve, member, indexes, names)?.name == removal.served_by
     and removal.enforced_by
       == if member.is_unique {
-        first_stand_in(:enforce, member, indexes, names)?.name
+        first_stand_in_index(:enforce, member, indexes, names)?.name
       } else {
         none
       }

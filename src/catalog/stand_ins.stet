@@ -6,13 +6,17 @@ part of catalog
 type Duty = serve | enforce
 
 // Returns the slot of the first index outside the set that can take over this duty from a member.
-fn Catalog.stand_in(self, duty: Duty, member: Index, members: Set<Size>) -> Size? {
+fn Catalog.stand_in_slot(self, duty: Duty, member: Index, members: Set<Size>) -> Size? {
   claim (result is not none) == has_stand_in(@slots, duty, member, members)
-  claim if result is some(slot) { is_first_stand_in(@slots, slot, duty, member, members) }
+  claim if result is some(slot) {
+    is_slot_of_first_stand_in(@slots, slot, duty, member, members)
+  }
 
   candidates = try @slots_by_table.get(member.table)
   for at, slot in candidates {
-    invariant every done in candidates[..at] { not stands_in(@slots, done, duty, member, members) }
+    invariant every done in candidates[..at] {
+      not is_slot_of_stand_in(@slots, done, duty, member, members)
+    }
 
     if members.has(slot) { continue }
     mismatch = match duty {
@@ -28,9 +32,11 @@ fn Catalog.stand_in(self, duty: Duty, member: Index, members: Set<Size>) -> Size
 
 fn Catalog.stand_in_name(self, duty: Duty, member: Index, members: Set<Size>) -> Text {
   proved require has_stand_in(@slots, duty, member, members)
-  claim names_first_stand_in(@slots, result, duty, member, members)
+  claim is_name_of_first_stand_in(@slots, result, duty, member, members)
 
-  @index_at(@stand_in(duty, member, members) else panic("a safe set's members have stand-ins")).name
+  @index_at(
+    @stand_in_slot(duty, member, members) else panic("a safe set's members have stand-ins")
+  ).name
 }
 
 // R6: the first reason that an index can't go, given which of its duties another would take over.
@@ -46,7 +52,7 @@ fn Catalog.fault(self, member: Index, members: Set<Size>) -> Fault? {
   claim (result is none) == can_go(@slots, member, members)
   claim result == fault_by_slots(@slots, member, members)
 
-  removal_fault(member, duty => @stand_in(duty, member, members) is not none)
+  removal_fault(member, duty => @stand_in_slot(duty, member, members) is not none)
 }
 
 // The same for an index that goes alone and is known to be served, as b is in a merge.
@@ -56,7 +62,10 @@ fn Catalog.fault_once_served(self, slot: Size) -> Fault? {
 
   proof filled_has_just_the_slots(@slots)
   index = @index_at(slot)
-  removal_fault(index, duty => duty is :serve or @stand_in(duty, index, Set.of([slot])) is not none)
+  removal_fault(
+    index,
+    duty => duty is :serve or @stand_in_slot(duty, index, Set.of([slot])) is not none,
+  )
 }
 
 // Returns the slots that R7 puts in the set.
@@ -124,7 +133,7 @@ fn Catalog.removals_by_slot(self, members: Set<Size>) -> Map<Size, Removal> {
   proved require every slot in members { slot < @slots.size and @slots[slot] is not none }
   proved require all_can_go(@slots, members)
   claim every slot in members { result.has(slot) }
-  claim every slot, removal in result { describes(@slots, members, slot, removal) }
+  claim every slot, removal in result { is_removal_for_slot(@slots, members, slot, removal) }
 
   var found = Map<Size, Removal>()
   for slot in @grouped_by_table(members) {

@@ -9,25 +9,32 @@ spec fn are_named(slots: [Index?], members: Set<Size>, names: [Text]) -> Bool {
   }
 }
 
-spec fn stands_in(slots: [Index?], at: Int, duty: Duty, member: Index, members: Set<Size>) -> Bool {
-  0 <= at < slots.size
-    and not members.has(at)
-    and slots[at] is some(other)
-    and takes_over(other, duty, member)
-}
-
-spec fn is_first_stand_in(
+spec fn is_slot_of_stand_in(
   slots: [Index?],
   at: Int,
   duty: Duty,
   member: Index,
   members: Set<Size>,
 ) -> Bool {
-  stands_in(slots, at, duty, member, members)
-    and every earlier in 0..at { not stands_in(slots, earlier, duty, member, members) }
+  0 <= at < slots.size
+    and not members.has(at)
+    and slots[at] is some(other)
+    and takes_over(other, duty, member)
 }
 
-spec fn names_first_stand_in(
+spec fn is_slot_of_first_stand_in(
+  slots: [Index?],
+  at: Int,
+  duty: Duty,
+  member: Index,
+  members: Set<Size>,
+) -> Bool {
+  is_slot_of_stand_in(slots, at, duty, member, members) and every earlier in 0..at {
+    not is_slot_of_stand_in(slots, earlier, duty, member, members)
+  }
+}
+
+spec fn is_name_of_first_stand_in(
   slots: [Index?],
   name: Text,
   duty: Duty,
@@ -35,14 +42,14 @@ spec fn names_first_stand_in(
   members: Set<Size>,
 ) -> Bool {
   any at, slot in slots {
-    is_first_stand_in(slots, at, duty, member, members)
+    is_slot_of_first_stand_in(slots, at, duty, member, members)
       and slot is some(other)
       and other.name == name
   }
 }
 
 spec fn has_stand_in(slots: [Index?], duty: Duty, member: Index, members: Set<Size>) -> Bool {
-  any at in 0..slots.size { stands_in(slots, at, duty, member, members) }
+  any at in 0..slots.size { is_slot_of_stand_in(slots, at, duty, member, members) }
 }
 
 spec fn can_go(slots: [Index?], member: Index, members: Set<Size>) -> Bool {

@@ -185,15 +185,20 @@ proof fn chosen_by_slots(
 // R8: each removal names the right stand-ins.
 
 // The removal is the one that R8 gives for the member in this slot.
-spec fn describes(slots: [Index?], members: Set<Size>, at: Int, removal: Removal) -> Bool {
+spec fn is_removal_for_slot(
+  slots: [Index?],
+  members: Set<Size>,
+  at: Int,
+  removal: Removal,
+) -> Bool {
   0 <= at < slots.size
     and members.has(at)
     and slots[at] is some(member)
     and member.name == removal.name
-    and names_first_stand_in(slots, removal.served_by, :serve, member, members)
+    and is_name_of_first_stand_in(slots, removal.served_by, :serve, member, members)
     and (removal.enforced_by is not none) == member.is_unique
     and if removal.enforced_by is some(name) {
-      names_first_stand_in(slots, name, :enforce, member, members)
+      is_name_of_first_stand_in(slots, name, :enforce, member, members)
     }
 }
 
@@ -205,12 +210,13 @@ proof fn first_stand_ins_agree(
   member: Index,
   name: Text,
 ) {
-  require are_named(slots, members, names), names_first_stand_in(slots, name, duty, member, members)
-  claim first_stand_in(duty, member, filled(slots), names)?.name == name
+  require are_named(slots, members, names),
+    is_name_of_first_stand_in(slots, name, duty, member, members)
+  claim first_stand_in_index(duty, member, filled(slots), names)?.name == name
 
   prove every at in 0..slots.size {
-    if is_first_stand_in(slots, at, duty, member, members) {
-      identical(first_stand_in(duty, member, filled(slots), names), slots[at])
+    if is_slot_of_first_stand_in(slots, at, duty, member, members) {
+      identical(first_stand_in_index(duty, member, filled(slots), names), slots[at])
     }
   } by {
     first_by_slots(
@@ -221,16 +227,16 @@ proof fn first_stand_ins_agree(
   }
 }
 
-proof fn removal_by_slots(
+proof fn one_removal_is_right(
   slots: [Index?],
   members: Set<Size>,
   names: [Text],
   at: Int,
   removal: Removal,
 ) {
-  require are_named(slots, members, names), describes(slots, members, at, removal)
+  require are_named(slots, members, names), is_removal_for_slot(slots, members, at, removal)
   claim slots[at] is some(member)
-    and names_first_stand_ins(removal, member, filled(slots), names)
+    and cites_first_server_and_enforcer(removal, member, filled(slots), names)
     and can_be_trusted(removal, member, filled(slots), names)
 
   if slots[at] is some(member) {
@@ -241,7 +247,7 @@ proof fn removal_by_slots(
   }
 }
 
-proof fn stand_ins_by_slots(
+proof fn every_removal_is_right(
   slots: [Index?],
   slot_by_name: Map<Text, Size>,
   members: Set<Size>,
@@ -250,20 +256,20 @@ proof fn stand_ins_by_slots(
 ) {
   require has_true_names(slots, slot_by_name), are_named(slots, members, names)
   require every removal in removals {
-    any at in 0..slots.size { describes(slots, members, at, removal) }
+    any at in 0..slots.size { is_removal_for_slot(slots, members, at, removal) }
   }
 
   claim every removal in removals {
     every member in filled(slots) {
       if member.name == removal.name {
-        names_first_stand_ins(removal, member, filled(slots), names)
+        cites_first_server_and_enforcer(removal, member, filled(slots), names)
           and can_be_trusted(removal, member, filled(slots), names)
       }
     }
   } by {
     filled_has_just_the_slots(slots)
     if slot_by_name.get(removal.name) is some(at) {
-      removal_by_slots(slots, members, names, at, removal)
+      one_removal_is_right(slots, members, names, at, removal)
     }
   }
 }
