@@ -239,7 +239,7 @@ pub fn drop(take catalog: Catalog, names: [Text]) -> (Catalog, DropOutcome) {
     if catalog.remove(name) { count += 1 }
   }
 
-  (compacted(catalog), :dropped(count))
+  (compacted_if_sparse(catalog), :dropped(count))
 }
 
 // A merge is `unfit` if a fails a test of R3 for b, and `unsafe` if they fit but b has to stay.
@@ -321,7 +321,7 @@ pub fn merge(take catalog: Catalog, a_name: Str, b_name: Str) -> (Catalog, Merge
   gained = wider.included.size - a.included.size
   catalog.put(a_slot, wider)
   _ = catalog.remove(b_name)
-  (compacted(catalog), :merged(gained))
+  (compacted_if_sparse(catalog), :merged(gained))
 }
 
 // Returns the names in catalog order.

@@ -12,7 +12,8 @@ pub table Operator | symbol: Str {
 
 pub type Value = number(Int) | boolean(Bool) | text(Text)
 
-// `= v` and `<> v` mean the same as `in (v)` and `not in (v)`, so they need no cases of their own.
+// Only an integer can be in a `compare`. So `= v` with a boolean or a text is held as `in (v)`, and
+// `<> v` is always held as `not in (v)`.
 pub type Test =
   | compare(Operator, Int)
   | one_of(List<Value>)

@@ -96,7 +96,7 @@ fn Catalog.remove(edit self, name: Text) -> Bool {
   true
 }
 
-fn compacted(take catalog: Catalog) -> Catalog {
+fn compacted_if_sparse(take catalog: Catalog) -> Catalog {
   claim identical(result.indexes(), (old catalog).indexes())
 
   // Waiting until most slots are empty keeps the cost of this constant for each index removed.

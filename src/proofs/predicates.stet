@@ -1,6 +1,6 @@
 part of predicates
 
-// The ranges name just the columns that have conditions, and allow just the rows that meet them.
+// The ranges allow just the rows that meet the conditions.
 spec fn summarizes(ranges: Map<Text, Range>, conditions: [Condition]) -> Bool {
   every row: Row { satisfies(row, conditions) == fits(row, ranges) }
 }
