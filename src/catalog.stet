@@ -64,10 +64,8 @@ pub fn covers(catalog: Catalog, a_name: Str, b_name: Str) -> Coverage {
   }
 
   proof filled_has_just_the_slots(catalog.slots)
-  (some(a_slot), some(b_slot)) = (
-    catalog.slot_by_name.get(a_name),
-    catalog.slot_by_name.get(b_name),
-  ) else return :failed(lookup_problem([a_name, b_name]))
+  (a_slot, b_slot) =
+    catalog.slots_of_pair(a_name, b_name) else return :failed(lookup_problem([a_name, b_name]))
 
   (a, b) = (catalog.index_at(a_slot), catalog.index_at(b_slot))
   :compared(
@@ -299,10 +297,8 @@ pub fn merge(take catalog: Catalog, a_name: Str, b_name: Str) -> (Catalog, Merge
 
   proof filled_has_just_the_slots(catalog.slots)
   if a_name == b_name { return (catalog, :failed(:malformed)) }
-  (some(a_slot), some(b_slot)) = (
-    catalog.slot_by_name.get(a_name),
-    catalog.slot_by_name.get(b_name),
-  ) else return (catalog, :failed(lookup_problem([a_name, b_name])))
+  (a_slot, b_slot) = catalog.slots_of_pair(a_name, b_name)
+    else return (catalog, :failed(lookup_problem([a_name, b_name])))
 
   // Once it's widened, a can't fail R3's test of included columns.
   (a, b) = (catalog.index_at(a_slot), catalog.index_at(b_slot))

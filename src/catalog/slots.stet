@@ -35,6 +35,11 @@ fn Catalog.index_at(self, slot: Size) -> read Index {
   @slots[slot] else panic("the lookup tables only refer to filled slots")
 }
 
+// Returns none if either name is unknown.
+fn Catalog.slots_of_pair(self, a_name: Str, b_name: Str) -> (Size, Size)? {
+  (try @slot_by_name.get(a_name), try @slot_by_name.get(b_name))
+}
+
 // Returns none if any of the names is unknown.
 fn Catalog.slots_named(self, names: [Text]) -> Set<Size>? {
   claim (result is not none) == @knows(names)

@@ -34,9 +34,8 @@ fn Catalog.stand_in_name(self, duty: Duty, member: Index, members: Set<Size>) ->
   proved require has_stand_in(@slots, duty, member, members)
   claim is_name_of_first_stand_in(@slots, result, duty, member, members)
 
-  @index_at(
-    @stand_in_slot(duty, member, members) else panic("a safe set's members have stand-ins")
-  ).name
+  slot = @stand_in_slot(duty, member, members) else panic("a safe set's members have stand-ins")
+  @index_at(slot).name
 }
 
 // R6: the first reason that an index can't go, given which of its duties another would take over.
